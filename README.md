@@ -1,0 +1,3 @@
+# Paddock Rest and Forage Planner
+
+An HTTP service for planning herd moves among paddocks, as SPEC.md describes.

@@ -1,0 +1,18 @@
+// Helpers for the tests that run the real server on a simulated network, disk and clock. A scene
+// starts on 2027-03-01.
+import server/scenarios { TestClient, as_user }
+
+pub const tokens: List<Text> = [
+  "MANAGER_TOKENS=mia:mia-0123456789abcdef",
+  "GRAZIER_TOKENS=gus:gus-0123456789abcdef,gil:gil-0123456789abcdef",
+]
+
+pub fn signed_in(name: Str) -> TestClient {
+  as_user(name).with_header("authorization", "Bearer {name}-0123456789abcdef")
+}
+
+pub fn manager() -> TestClient { signed_in("mia") }
+pub fn grazier() -> TestClient { signed_in("gus") }
+
+// It starts with 6,000 kg, grows 100 kg a day, and has to be left with 3,000 kg.
+pub const north = `{"name":"North","area_ha":2,"cover_kg_per_ha":3000,"regrowth_kg_per_ha":50,"min_rest_days":10,"residual_kg_per_ha":1500}`
