@@ -11,7 +11,6 @@ pub fn add_routes(edit router: http.Router<Text>) { router.write("POST /paddocks
 
 data PaddockReply is Json { id: Text, paddock: format.Flat<Paddock> }
 
-// allow(mass-assignment): the manager enters every field.
 fn add(caller: Manager, request: Request, paddock: Paddock) -> Response {
   database.write(request, caller, (state, tx) => {
     id = tx.new_id()

@@ -11,3 +11,17 @@ pub type Cover = KgPerHectare where 0 <= it <= 100_000
 pub type Regrowth = KgPerHectare where 0 <= it <= 1_000  // each day
 
 pub type RestDays = Int where 0 <= it <= 3_650
+
+// A paddock's grass is counted in grams, of which every product of the quantities above is a whole
+// number. So a projection never rounds, however long it runs.
+pub type Grams = Int where 0 <= it <= 100_000_000_000_000
+pub type GramsPerDay = Int where 0 <= it <= 1_000_000_000_000
+
+// A hundredth of a hectare with a tenth of a kilogram to the hectare has one gram.
+pub fn grams_on(area: Area, cover: Cover) -> Grams { area.units * cover.units }
+pub fn grams_grown(area: Area, regrowth: Regrowth) -> GramsPerDay { area.units * regrowth.units }
+
+test "a cover is converted to grams exactly" {
+  expect grams_on(2.5, 3_000) == 7_500_000 and grams_on(0.01, 0.1) == 1
+  expect grams_grown(2.5, 40.5) == 101_250
+}
