@@ -1,4 +1,6 @@
 // One paddock's stays and grass from today on, and whether they keep its limits.
+part proofs/schedule
+
 import time { DayNumber }
 import ./growth { Growth }
 import ./units { Grams, GramsPerDay, RestDays }
@@ -21,12 +23,83 @@ pub data Schedule {
 pub data Breach { visit: Visit, shortfall: Shortfall }
 pub type Shortfall = occupied(after: Visit) | rest(after: Visit, days: Int) | cover(grams: Int)
 
+pub spec fn Visit.grazes(self, day: Int) -> Bool { @arrive <= day < @leave }
+
+pub spec fn demand_on(visits: [Visit], day: Int) -> Int {
+  visits.sum(visit => if visit.grazes(day) { visit.demand } else { 0 })
+}
+
+// The grass on the morning of `day`, worked out one day at a time.
+pub spec fn Schedule.projected(self, day: Int) -> Int {
+  decreases day - @today
+
+  if day <= @today { return @grass }
+  @growth.next_day(@projected(day - 1), demand_on(@visits, day - 1))
+}
+
+pub spec fn are_apart(visits: [Visit]) -> Bool {
+  every j in 0..visits.size {
+    every i in 0..j { visits[i].leave <= visits[j].arrive }
+  }
+}
+
+pub spec fn Schedule.keeps_rest(self) -> Bool {
+  every j in 0..@visits.size {
+    every i in 0..j {
+      if @visits[j].arrive >= @today { @visits[j].arrive - @visits[i].leave >= @min_rest }
+    }
+  }
+}
+
+pub spec fn Schedule.keeps_cover(self) -> Bool {
+  every visit in @visits {
+    if visit.leave >= @today { @projected(visit.leave) >= @residual }
+  }
+}
+
+pub spec fn Schedule.is_sound(self) -> Bool {
+  are_apart(@visits) and @keeps_rest() and @keeps_cover()
+}
+
+// The breach names one of the schedule's visits, and exactly what it lacks.
+pub spec fn Schedule.has_breach(self, breach: Breach) -> Bool {
+  visit = breach.visit
+  @visits.has(visit) and match breach.shortfall {
+    :occupied(earlier) => @follows(visit, earlier) and visit.arrive < earlier.leave
+    :rest(earlier, days) => @follows(visit, earlier)
+      and days > 0
+      and visit.arrive >= @today
+      and visit.arrive - earlier.leave + days == @min_rest
+    :cover(grams) =>
+      grams > 0 and visit.leave >= @today and @projected(visit.leave) + grams == @residual
+  }
+}
+
+pub spec fn Schedule.follows(self, visit: Visit, earlier: Visit) -> Bool {
+  any i in 1..@visits.size { @visits[i] == visit and @visits[i - 1] == earlier }
+}
+
 // Returns the first visit that comes too soon, or else the first that leaves too little grass.
 // The past isn't judged: a rest that ended before today, or the grass left before today.
-pub fn Schedule.first_breach(self) -> Breach? { @first_too_soon() else @first_overgrazed() }
+pub fn Schedule.first_breach(self) -> Breach? {
+  claim (result is none) == @is_sound()
+  claim if result is some(breach) { @has_breach(breach) }
+
+  @first_too_soon() else @first_overgrazed()
+}
 
 fn Schedule.first_too_soon(self) -> Breach? {
+  claim (result is none) == (are_apart(@visits) and @keeps_rest())
+  claim if result is some(breach) { @has_breach(breach) }
+
   for i in 1..@visits.size {
+    invariant every j in 0..min(i, @visits.size) {
+      every k in 0..j {
+        @visits[k].leave + (if @visits[j].arrive >= @today { @min_rest } else { 0 })
+          <= @visits[j].arrive
+      }
+    }
+
     (earlier, visit) = (@visits[i - 1], @visits[i])
     rest = visit.arrive - earlier.leave
     if rest < 0 { return Breach { visit, shortfall: :occupied(earlier) } }
@@ -39,9 +112,19 @@ fn Schedule.first_too_soon(self) -> Breach? {
 }
 
 fn Schedule.first_overgrazed(self) -> Breach? {
+  proved require are_apart(@visits)
+  claim (result is none) == @keeps_cover()
+  claim if result is some(breach) { @has_breach(breach) }
+
   var day = @today, grass = @grass
-  for visit in @visits {
+  for i, visit in @visits {
+    invariant @has_reached(i, day, grass)
+    invariant every k in 0..i {
+      if @visits[k].leave >= @today { @projected(@visits[k].leave) >= @residual }
+    }
+
     if visit.leave < @today { continue }
+    proof through_visit(self, i, day, visit.leave)
     left = @rest_and_graze(grass, day, visit.leave, visit)
     if left < @residual { return Breach { visit, shortfall: :cover(@residual - left) } }
     day = visit.leave
@@ -69,18 +152,69 @@ fn Schedule.rest_and_graze(
 // Returns the grass on the morning of `wanted`. It's for a schedule that has no breach.
 pub fn Schedule.grass_on(self, wanted: DayNumber) -> Grams {
   require wanted >= @today
+  claim if are_apart(@visits) { result == @projected(wanted) }
 
   var day = @today, grass = @grass
-  for visit in @visits {
+  for i, visit in @visits {
+    invariant day <= wanted
+    invariant if are_apart(@visits) { @has_reached(i, day, grass) }
+
     if visit.leave < @today { continue }
     if visit.leave > wanted {
       if visit.arrive > wanted { break }
+      proof through_visit(self, i, day, wanted)
       return @rest_and_graze(grass, day, wanted, visit)
     }
 
+    proof through_visit(self, i, day, visit.leave)
     grass = @rest_and_graze(grass, day, visit.leave, visit)
     day = visit.leave
   }
 
+  proof if are_apart(@visits) { empty_days(self, day, wanted) }
   @growth.grass_after(grass, wanted - day, 0)
+}
+
+// **No herd starves.** The cover is only checked as a herd leaves, but that's enough to keep the
+// grass from running out on any day.
+pub proof fn grass_never_runs_out(schedule: Schedule, day: Int) {
+  require schedule.is_sound()
+  claim schedule.projected(day) >= 0
+  decreases day - schedule.today
+
+  if day > schedule.today {
+    if schedule.visits.find_where(visit => visit.grazes(day - 1)) is some(i) {
+      visit = schedule.visits[i]
+      start = max(visit.arrive, schedule.today)
+      grass_never_runs_out(schedule, start)
+      grazed_days(schedule, i, start, day)
+      grazed_days(schedule, i, start, visit.leave)
+      never_turns(
+        schedule.growth,
+        schedule.projected(start),
+        day - start,
+        visit.leave - start,
+        visit.demand,
+      )
+    } else {
+      grass_never_runs_out(schedule, day - 1)
+      empty_days(schedule, day - 1, day)
+    }
+  }
+}
+
+// **Waiting breaks nothing.** Otherwise a plan that nobody had touched could block every edit.
+pub proof fn stays_sound(schedule: Schedule, later: Schedule) {
+  require schedule.is_sound(), later.today >= schedule.today
+  require later.grass == schedule.projected(later.today)
+  require later == Schedule { ..schedule, today: later.today, grass: later.grass }
+  claim later.is_sound()
+
+  prove every visit in later.visits {
+    if visit.leave >= later.today {
+      later.projected(visit.leave) == schedule.projected(visit.leave)
+    }
+  } by {
+    same_projection(schedule, later, visit.leave)
+  }
 }
