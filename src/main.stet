@@ -7,11 +7,14 @@ import server/config
 import server/http
 import server/saved_state
 import ./access
+import ./calendar
+import ./grass_routes
 import ./paddock_routes
 import ./state { database }
 
 fn add_routes(edit router: http.Router<Text>) {
   paddock_routes.add_routes(edit router)
+  grass_routes.add_routes(edit router)
   router.health("/healthz", () => true)
 }
 
@@ -20,6 +23,7 @@ fn main() {
   host = settings.host("HOST") else "127.0.0.1"
   port = settings.port("PORT") else 8080
   tokens = access.Tokens.from_settings()
+  time_zone = calendar.zone_from_settings()
   http_config = http.Config {
     max_body: 65_536,
     staff_role: access.manager_role,
@@ -28,7 +32,7 @@ fn main() {
 
   // Check the settings first, since opening the data may upgrade it, and that can't be undone.
   http_config.validate(host)
-  with saved_state.Store = database.open() {
+  with settings.Given = settings.give(time_zone), saved_state.Store = database.open() {
     cores.each(config.core_count(port), _ => {
       http.serve(
         host,

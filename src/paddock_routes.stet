@@ -1,20 +1,91 @@
 // The routes for paddocks and their limits.
+import error
 import format
 import json { Json }
-import server/http { Created, Reply, Request, Response }
+import time { Date }
+import server/http { Request, Response }
 import server/verbs { Verbs }
-import ./access { Manager }
-import ./farm { Paddock }
+import ./access { Manager, Worker }
+import ./calendar
+import ./farm { Farm, Paddock, Terms }
 import ./state { database }
+import ./units { Area, Cover, KgPerHectare, Name, Regrowth, RestDays }
 
-pub fn add_routes(edit router: http.Router<Text>) { router.write("POST /paddocks", add) }
+pub fn add_routes(edit router: http.Router<Text>) {
+  router.read("GET /paddocks", list)
+  router.read("GET /paddocks/:id", show)
+  router.write("POST /paddocks", add)
+}
 
-data PaddockReply is Json { id: Text, paddock: format.Flat<Paddock> }
+// The cover is the one on the morning of `today`.
+data PaddockReply is Json {
+  id: Text,
+  terms: format.Flat<Terms>,
+  today: Date,
+  cover_kg_per_ha: KgPerHectare,
+}
 
-fn add(caller: Manager, request: Request, paddock: Paddock) -> Response {
+fn reply_for(farm: Farm, id: Str, clock: Date) -> PaddockReply {
+  paddock = error.found(farm.paddocks.get(id))
+  today = farm.today_at(clock)
+  grass = farm.schedule(paddock).grass_on(today.day_number())
+  cover_kg_per_ha = units.per_hectare(grass, paddock.terms.area_ha)
+  PaddockReply { id, terms: format.Flat(paddock.terms), today, cover_kg_per_ha }
+}
+
+data PaddocksReply is Json { paddocks: List<PaddockReply> }
+
+fn list(_: Worker, request: Request) -> PaddocksReply {
+  clock = calendar.date_at(Clock.now())
+  database.read(request, state => {
+    ids = state.farm.paddocks.all().keys()
+    PaddocksReply { paddocks: ids.map(id => reply_for(state.farm, id, clock)) }
+  })
+}
+
+fn show(_: Worker, request: Request, id: Str) -> PaddockReply {
+  clock = calendar.date_at(Clock.now())
+  database.read(request, state => reply_for(state.farm, id, clock))
+}
+
+data NewPaddock is Json {
+  name: Name,
+  area_ha: Area,
+  cover_kg_per_ha: Cover,
+  regrowth_kg_per_ha: Regrowth,
+  ceiling_kg_per_ha: Cover = 4_000,
+  min_rest_days: RestDays,
+  residual_kg_per_ha: Cover,
+}
+
+fn add(caller: Manager, request: Request, new: NewPaddock) -> Response {
+  NewPaddock {
+    name,
+    area_ha,
+    cover_kg_per_ha,
+    regrowth_kg_per_ha,
+    ceiling_kg_per_ha,
+    min_rest_days,
+    residual_kg_per_ha,
+  } = new
+
+  terms = Terms {
+    name,
+    area_ha,
+    regrowth_kg_per_ha,
+    ceiling_kg_per_ha,
+    min_rest_days,
+    residual_kg_per_ha,
+  }
+
   database.write(request, caller, (state, tx) => {
+    state.farm.catch_up(calendar.date_at(tx.now))
     id = tx.new_id()
-    state.farm.paddocks.insert(id, paddock)
-    Created(PaddockReply { id, paddock: format.Flat(paddock) }).respond()
+    state.farm.paddocks.insert(id, Paddock {
+      terms,
+      grass: units.grams_on(area_ha, cover_kg_per_ha),
+    })
+
+    http.json_of(201, reply_for(state.farm, id, state.farm.today))
   })
 }

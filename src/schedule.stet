@@ -175,6 +175,23 @@ pub fn Schedule.grass_on(self, wanted: DayNumber) -> Grams {
   @growth.grass_after(grass, wanted - day, 0)
 }
 
+pub data Outlook { day: DayNumber, visit: Visit?, morning: Grams, evening: Grams }
+
+// Returns each day from `first` through `last`. It's for a schedule that has no breach.
+pub fn Schedule.outlook(self, first: DayNumber, last: DayNumber) -> List<Outlook> {
+  require @today <= first <= last
+
+  var days = List<Outlook>(), morning = @grass_on(first)
+  for day in first..last + 1 {
+    visit = @visits.first_where(each => each.arrive <= day < each.leave)
+    evening: Grams = @growth.grass_after(morning, 1, visit?.demand else 0)
+    days.push(Outlook { day, visit, morning, evening })
+    morning = evening
+  }
+
+  days
+}
+
 // **No herd starves.** The cover is only checked as a herd leaves, but that's enough to keep the
 // grass from running out on any day.
 pub proof fn grass_never_runs_out(schedule: Schedule, day: Int) {

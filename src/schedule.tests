@@ -52,3 +52,12 @@ test "the grass is known on any morning" {
   mornings = [100, 101, 102, 103, 112, 113, 114, 115, 900].map(day => Int(schedule.grass_on(day)))
   expect mornings == [600, 550, 500, 510, 600, 500, 400, 410, 800]
 }
+
+test "an outlook has each day's herd, and its grass in the morning and the evening" {
+  grazing = visit(102, 103, 60)
+  expect with_visits([grazing]).outlook(101, 103) == [
+    Outlook { day: 101, visit: none, morning: 610, evening: 620 },
+    Outlook { day: 102, visit: grazing, morning: 620, evening: 570 },
+    Outlook { day: 103, visit: none, morning: 570, evening: 580 },
+  ]
+}

@@ -12,10 +12,18 @@ pub const database = saved_state.Database<State>.new()
 pub State is saved_state.Stored {
   fn rules(before: State, after: State, edit tx: Tx) {
     // A new table won't compile until it's listed here.
-    Farm { paddocks } = after.farm
+    Farm { today: _, paddocks } = after.farm
+    was = before.farm
 
-    by_manager =
-      access.is_manager(tx.role) or paddocks.all_changes(before.farm.paddocks, (_, _, _) => false)
-    tx.guard_rule("only the manager changes a paddock or its limits", by_manager)
+    // Anyone's edit may bring the grass up to a new day.
+    is_new_day = after.farm.today > was.today
+    same_paddocks = paddocks.all_changes(was.paddocks, (_, old_row, new_row) => {
+      is_new_day and old_row?.terms == new_row?.terms
+    })
+
+    tx.guard_rule(
+      "only the manager changes a paddock or its limits",
+      access.is_manager(tx.role) or same_paddocks,
+    )
   }
 }

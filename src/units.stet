@@ -21,7 +21,18 @@ pub type GramsPerDay = Int where 0 <= it <= 1_000_000_000_000
 pub fn grams_on(area: Area, cover: Cover) -> Grams { area.units * cover.units }
 pub fn grams_grown(area: Area, regrowth: Regrowth) -> GramsPerDay { area.units * regrowth.units }
 
+pub type Kg = Decimal(3)
+
+pub fn in_kg(grams: Int) -> Kg { Kg.units(grams) }
+
+// Rounds down, so as never to show grass that isn't there.
+pub fn per_hectare(grass: Grams, area: Area) -> KgPerHectare {
+  KgPerHectare.units(grass / area.units)
+}
+
 test "a cover is converted to grams exactly" {
   expect grams_on(2.5, 3_000) == 7_500_000 and grams_on(0.01, 0.1) == 1
   expect grams_grown(2.5, 40.5) == 101_250
 }
+
+expect per_hectare(7_500_249, 2.5) == 3_000 and in_kg(1_500) == 1.5
