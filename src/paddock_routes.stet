@@ -7,7 +7,9 @@ import server/http { Request, Response }
 import server/verbs { Verbs }
 import ./access { Manager, Worker }
 import ./calendar
+import ./edits { PaddockChanges }
 import ./farm { Farm, Paddock, Terms }
+import ./saving { save }
 import ./state { database }
 import ./units { Area, Cover, KgPerHectare, Name, Regrowth, RestDays }
 
@@ -15,6 +17,8 @@ pub fn add_routes(edit router: http.Router<Text>) {
   router.read("GET /paddocks", list)
   router.read("GET /paddocks/:id", show)
   router.write("POST /paddocks", add)
+  router.write("PATCH /paddocks/:id", change)
+  router.write("DELETE /paddocks/:id", remove)
 }
 
 // The cover is the one on the morning of `today`.
@@ -78,14 +82,31 @@ fn add(caller: Manager, request: Request, new: NewPaddock) -> Response {
     residual_kg_per_ha,
   }
 
+  paddock = Paddock { terms, grass: units.grams_on(area_ha, cover_kg_per_ha) }
   database.write(request, caller, (state, tx) => {
-    state.farm.catch_up(calendar.date_at(tx.now))
     id = tx.new_id()
-    state.farm.paddocks.insert(id, Paddock {
-      terms,
-      grass: units.grams_on(area_ha, cover_kg_per_ha),
-    })
+    save(
+      edit state,
+      tx,
+      :add_paddock(id, paddock),
+      farm => http.json_of(201, reply_for(farm, id, farm.today)),
+    )
+  })
+}
 
-    http.json_of(201, reply_for(state.farm, id, state.farm.today))
+fn change(caller: Manager, request: Request, id: Str, changes: PaddockChanges) -> Response {
+  database.write(request, caller, (state, tx) => {
+    save(
+      edit state,
+      tx,
+      :change_paddock(id, changes),
+      farm => http.json_of(200, reply_for(farm, id, farm.today)),
+    )
+  })
+}
+
+fn remove(caller: Manager, request: Request, id: Str) -> Response {
+  database.write(request, caller, (state, tx) => {
+    save(edit state, tx, :remove_paddock(id), _ => http.empty(204))
   })
 }

@@ -1,0 +1,76 @@
+// The edits that can be made to a farm, and why one may be refused.
+import json { Json }
+import time { Date }
+import ./farm { Farm, Paddock, Terms }
+import ./units { Area, Cover, Name, Regrowth, RestDays }
+
+const max_paddocks = 5_000
+
+pub type Edit =
+  | add_paddock(Text, Paddock)
+  | change_paddock(Text, PaddockChanges)
+  | remove_paddock(Text)
+
+// In a record of changes, a field that's left out stays as it is.
+pub data PaddockChanges {
+  name: Name? = none,
+  area_ha: Area? = none,
+  cover_kg_per_ha: Cover? = none,  // as measured this morning
+  regrowth_kg_per_ha: Regrowth? = none,
+  ceiling_kg_per_ha: Cover? = none,
+  min_rest_days: RestDays? = none,
+  residual_kg_per_ha: Cover? = none,
+}
+
+pub PaddockChanges is Json { null_is_none = false }
+
+pub table Refusal   | status: u16 | message: Str {
+  not_found         | 404         | "it wasn't found"
+  too_many_paddocks | 409         | "The farm has as many paddocks as it can hold."
+}
+
+// Makes the edit on the day that the clock shows, or else fails and changes nothing.
+pub fn apply(edit farm: Farm, change: Edit, clock: Date) {
+  var draft = copy farm
+  draft.catch_up(clock)
+  match change {
+    :add_paddock(id, paddock) => add_paddock(edit draft, id, paddock)
+    :change_paddock(id, changes) => change_paddock(edit draft, id, changes)
+    :remove_paddock(id) => remove_paddock(edit draft, id)
+  }
+
+  farm = draft
+}
+
+fn add_paddock(edit farm: Farm, id: Str, paddock: Paddock) {
+  if farm.paddocks.size() >= max_paddocks { fail Refusal.too_many_paddocks }
+  farm.paddocks.insert(id, paddock)
+}
+
+fn change_paddock(edit farm: Farm, id: Str, changes: PaddockChanges) {
+  paddock = farm.paddocks.get(id) else fail Refusal.not_found
+  was = paddock.terms
+  terms = Terms {
+    name: changes.name else was.name,
+    area_ha: changes.area_ha else was.area_ha,
+    regrowth_kg_per_ha: changes.regrowth_kg_per_ha else was.regrowth_kg_per_ha,
+    ceiling_kg_per_ha: changes.ceiling_kg_per_ha else was.ceiling_kg_per_ha,
+    min_rest_days: changes.min_rest_days else was.min_rest_days,
+    residual_kg_per_ha: changes.residual_kg_per_ha else was.residual_kg_per_ha,
+  }
+
+  // A paddock that's resized keeps its cover, and so gains or loses grass along with the land.
+  grass = if changes.cover_kg_per_ha is some(cover) {
+    units.grams_on(terms.area_ha, cover)
+  } else {
+    paddock.grass.mul_div(terms.area_ha.units, was.area_ha.units, :down)
+      else panic("a cover has a limit")
+  }
+
+  farm.paddocks.put(id, Paddock { terms, grass })
+}
+
+fn remove_paddock(edit farm: Farm, id: Str) {
+  if not farm.paddocks.has(id) { fail Refusal.not_found }
+  farm.paddocks.remove(id)
+}

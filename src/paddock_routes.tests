@@ -1,0 +1,47 @@
+import server/scenarios { day, move_clock }
+import ./main
+import ./scene { grazier, manager, north }
+
+fn with_north(steps: fn(Str)) {
+  scenarios.run(main.main, settings: scene.tokens, () => {
+    steps("/paddocks/{manager().post("/paddocks", north).text_at("id")}")
+  })
+}
+
+test "only the manager changes or removes a paddock" with scenarios {
+  with_north(path => {
+    expect grazier().patch(path, `{"min_rest_days":0}`).status() == 403
+    expect grazier().delete(path).status() == 403
+    expect grazier().get(path).int_at("min_rest_days") == 10
+
+    changed = manager().patch(path, `{"min_rest_days":0}`)
+    expect changed.int_at("min_rest_days") == 0
+      and changed.text_at("residual_kg_per_ha") == "1500.0"
+    expect manager().patch(path, `{"min_rest_days":null}`).status() == 400
+
+    expect manager().delete(path).status() == 204
+    expect manager().delete(path).status() == 404
+    expect manager().patch(path, `{"name":"South"}`).status() == 404
+  })
+}
+
+test "a new regrowth applies from today, and not to the days before" with scenarios {
+  with_north(path => {
+    move_clock(day * 2)
+    expect manager().patch(path, `{"regrowth_kg_per_ha":0.5}`).text_at("cover_kg_per_ha")
+      == "3100.0"
+    move_clock(day * 2)
+    expect grazier().get(path).text_at("cover_kg_per_ha") == "3101.0"
+  })
+}
+
+test "a paddock keeps its cover when it's resized, unless that's measured too" with scenarios {
+  with_north(path => {
+    expect manager().patch(path, `{"area_ha":0.07}`).text_at("cover_kg_per_ha") == "3000.0"
+    expect manager()
+        .patch(path, `{"area_ha":100000,"cover_kg_per_ha":100000}`)
+        .text_at("cover_kg_per_ha")
+      == "100000.0"
+    expect manager().patch(path, `{"area_ha":99999.99}`).text_at("cover_kg_per_ha") == "100000.0"
+  })
+}
