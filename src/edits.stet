@@ -1,15 +1,19 @@
 // The edits that can be made to a farm, and why one may be refused.
 import json { Json }
 import time { Date }
-import ./farm { Farm, Paddock, Terms }
-import ./units { Area, Cover, Name, Regrowth, RestDays }
+import ./farm { Farm, Herd, Paddock, Terms }
+import ./units { Area, Cover, HeadCount, Intake, Name, Regrowth, RestDays }
 
 const max_paddocks = 5_000
+const max_herds = 5_000
 
 pub type Edit =
   | add_paddock(Text, Paddock)
   | change_paddock(Text, PaddockChanges)
   | remove_paddock(Text)
+  | add_herd(Text, Herd)
+  | change_herd(Text, HerdChanges)
+  | remove_herd(Text)
 
 // In a record of changes, a field that's left out stays as it is.
 pub data PaddockChanges {
@@ -24,9 +28,18 @@ pub data PaddockChanges {
 
 pub PaddockChanges is Json { null_is_none = false }
 
+pub data HerdChanges {
+  name: Name? = none,
+  size: HeadCount? = none,
+  intake_kg_per_head: Intake? = none,
+}
+
+pub HerdChanges is Json { null_is_none = false }
+
 pub table Refusal   | status: u16 | message: Str {
   not_found         | 404         | "it wasn't found"
   too_many_paddocks | 409         | "The farm has as many paddocks as it can hold."
+  too_many_herds    | 409         | "The farm has as many herds as it can hold."
 }
 
 // Makes the edit on the day that the clock shows, or else fails and changes nothing.
@@ -37,6 +50,9 @@ pub fn apply(edit farm: Farm, change: Edit, clock: Date) {
     :add_paddock(id, paddock) => add_paddock(edit draft, id, paddock)
     :change_paddock(id, changes) => change_paddock(edit draft, id, changes)
     :remove_paddock(id) => remove_paddock(edit draft, id)
+    :add_herd(id, herd) => add_herd(edit draft, id, herd)
+    :change_herd(id, changes) => change_herd(edit draft, id, changes)
+    :remove_herd(id) => remove_herd(edit draft, id)
   }
 
   farm = draft
@@ -73,4 +89,23 @@ fn change_paddock(edit farm: Farm, id: Str, changes: PaddockChanges) {
 fn remove_paddock(edit farm: Farm, id: Str) {
   if not farm.paddocks.has(id) { fail Refusal.not_found }
   farm.paddocks.remove(id)
+}
+
+fn add_herd(edit farm: Farm, id: Str, herd: Herd) {
+  if farm.herds.size() >= max_herds { fail Refusal.too_many_herds }
+  farm.herds.insert(id, herd)
+}
+
+fn change_herd(edit farm: Farm, id: Str, changes: HerdChanges) {
+  was = farm.herds.get(id) else fail Refusal.not_found
+  farm.herds.put(id, Herd {
+    name: changes.name else was.name,
+    size: changes.size else was.size,
+    intake_kg_per_head: changes.intake_kg_per_head else was.intake_kg_per_head,
+  })
+}
+
+fn remove_herd(edit farm: Farm, id: Str) {
+  if not farm.herds.has(id) { fail Refusal.not_found }
+  farm.herds.remove(id)
 }

@@ -4,7 +4,7 @@ import time { Date }
 import server/store
 import ./growth { Growth }
 import ./schedule { Schedule }
-import ./units { Area, Cover, Grams, Name, Regrowth, RestDays }
+import ./units { Area, Cover, Grams, HeadCount, Intake, Name, Regrowth, RestDays }
 
 // What the manager has set for a paddock.
 pub data Terms is Json {
@@ -18,11 +18,14 @@ pub data Terms is Json {
 
 pub data Paddock { terms: Terms, grass: Grams }
 
+pub data Herd is Json { name: Name, size: HeadCount, intake_kg_per_head: Intake }
+
 // `today` is the day of the latest edit, and each paddock's grass is as it stood that morning.
 // Nothing is worked out again from an earlier day, so no edit can change what has already happened.
 pub data Farm {
   today: Date = Date { year: 1970, month: 1, day: 1 },
   paddocks: store.Table<Text, Paddock> = store.Table(),
+  herds: store.Table<Text, Herd> = store.Table(),
 }
 
 pub Farm is store.Tables

@@ -9,12 +9,14 @@ import server/saved_state
 import ./access
 import ./calendar
 import ./grass_routes
+import ./herd_routes
 import ./paddock_routes
 import ./state { database }
 
 fn add_routes(edit router: http.Router<Text>) {
   paddock_routes.add_routes(edit router)
   grass_routes.add_routes(edit router)
+  herd_routes.add_routes(edit router)
   router.health("/healthz", () => true)
 }
 

@@ -1,6 +1,6 @@
 // A small farm, for the tests that need no server.
 import time { Date }
-import ./farm { Farm, Paddock, Terms }
+import ./farm { Farm, Herd, Paddock, Terms }
 
 // The day may be outside the month, so `march(32)` is April 1.
 pub fn march(day: Int) -> Date {
@@ -20,9 +20,13 @@ pub const north = Paddock {
   grass: 6_000_000,
 }
 
-// It's March 10, and there are two paddocks that are alike.
+// It eats 600 kg a day.
+pub const cows = Herd { name: "Cows", size: 50, intake_kg_per_head: 12 }
+
+// It's March 10, and there are two paddocks that are alike, and two herds that are alike.
 pub fn farm() -> Farm {
   var sample = Farm { today: march(10) }
   for id in ["north", "south"] { sample.paddocks.insert(id, north) }
+  for id in ["cows", "steers"] { sample.herds.insert(id, cows) }
   sample
 }

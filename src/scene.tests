@@ -16,3 +16,6 @@ pub fn grazier() -> TestClient { signed_in("gus") }
 
 // It starts with 6,000 kg, grows 100 kg a day, and has to be left with 3,000 kg.
 pub const north = `{"name":"North","area_ha":2,"cover_kg_per_ha":3000,"regrowth_kg_per_ha":50,"min_rest_days":10,"residual_kg_per_ha":1500}`
+
+// It eats 600 kg a day.
+pub const cows = `{"name":"Cows","size":50,"intake_kg_per_head":12}`

@@ -10,6 +10,10 @@ pub type KgPerHectare = Decimal(1)
 pub type Cover = KgPerHectare where 0 <= it <= 100_000
 pub type Regrowth = KgPerHectare where 0 <= it <= 1_000  // each day
 
+pub type HeadCount = Int where 1 <= it <= 1_000_000
+pub type KgPerHead = Decimal(2)
+pub type Intake = KgPerHead where 0.01 <= it <= 1_000  // each day
+
 pub type RestDays = Int where 0 <= it <= 3_650
 
 // A paddock's grass is counted in grams, of which every product of the quantities above is a whole
@@ -20,6 +24,7 @@ pub type GramsPerDay = Int where 0 <= it <= 1_000_000_000_000
 // A hundredth of a hectare with a tenth of a kilogram to the hectare has one gram.
 pub fn grams_on(area: Area, cover: Cover) -> Grams { area.units * cover.units }
 pub fn grams_grown(area: Area, regrowth: Regrowth) -> GramsPerDay { area.units * regrowth.units }
+pub fn grams_eaten(size: HeadCount, intake: Intake) -> GramsPerDay { size * intake.units * 10 }
 
 pub type Kg = Decimal(3)
 
@@ -33,6 +38,7 @@ pub fn per_hectare(grass: Grams, area: Area) -> KgPerHectare {
 test "a cover is converted to grams exactly" {
   expect grams_on(2.5, 3_000) == 7_500_000 and grams_on(0.01, 0.1) == 1
   expect grams_grown(2.5, 40.5) == 101_250
+  expect grams_eaten(50, 12.25) == 612_500
 }
 
 expect per_hectare(7_500_249, 2.5) == 3_000 and in_kg(1_500) == 1.5

@@ -1,0 +1,60 @@
+// The routes for herds.
+import error
+import format
+import json { Json }
+import server/http { Request, Response }
+import server/verbs { Verbs }
+import ./access { Worker }
+import ./edits { HerdChanges }
+import ./farm { Farm, Herd }
+import ./saving { save }
+import ./state { database }
+import ./units { HeadCount, Intake, Name }
+
+pub fn add_routes(edit router: http.Router<Text>) {
+  router.read("GET /herds", list)
+  router.read("GET /herds/:id", show)
+  router.write("POST /herds", add)
+  router.write("PATCH /herds/:id", change)
+  router.write("DELETE /herds/:id", remove)
+}
+
+data HerdReply is Json { id: Text, herd: format.Flat<Herd> }
+
+fn reply_for(farm: Farm, id: Str) -> HerdReply {
+  HerdReply { id, herd: format.Flat(error.found(farm.herds.get(id))) }
+}
+
+data HerdsReply is Json { herds: List<HerdReply> }
+
+fn list(_: Worker, request: Request) -> HerdsReply {
+  database.read(request, state => {
+    HerdsReply { herds: state.farm.herds.all().keys().map(id => reply_for(state.farm, id)) }
+  })
+}
+
+fn show(_: Worker, request: Request, id: Str) -> HerdReply {
+  database.read(request, state => reply_for(state.farm, id))
+}
+
+data NewHerd is Json { name: Name, size: HeadCount, intake_kg_per_head: Intake }
+
+fn add(caller: Worker, request: Request, new: NewHerd) -> Response {
+  herd = Herd { name: new.name, size: new.size, intake_kg_per_head: new.intake_kg_per_head }
+  database.write(request, caller, (state, tx) => {
+    id = tx.new_id()
+    save(edit state, tx, :add_herd(id, herd), farm => http.json_of(201, reply_for(farm, id)))
+  })
+}
+
+fn change(caller: Worker, request: Request, id: Str, changes: HerdChanges) -> Response {
+  database.write(request, caller, (state, tx) => {
+    save(edit state, tx, :change_herd(id, changes), farm => http.json_of(200, reply_for(farm, id)))
+  })
+}
+
+fn remove(caller: Worker, request: Request, id: Str) -> Response {
+  database.write(request, caller, (state, tx) => {
+    save(edit state, tx, :remove_herd(id), _ => http.empty(204))
+  })
+}
