@@ -1,11 +1,12 @@
 // The edits that can be made to a farm, and why one may be refused.
 import json { Json }
 import time { Date }
-import ./farm { Farm, Herd, Paddock, Terms }
+import ./farm { Conflict, Farm, Herd, Paddock, Stay, Terms }
 import ./units { Area, Cover, HeadCount, Intake, Name, Regrowth, RestDays }
 
 const max_paddocks = 5_000
 const max_herds = 5_000
+const max_stays_ahead = 10_000
 
 pub type Edit =
   | add_paddock(Text, Paddock)
@@ -14,6 +15,9 @@ pub type Edit =
   | add_herd(Text, Herd)
   | change_herd(Text, HerdChanges)
   | remove_herd(Text)
+  | add_stay(Text, NewStay)
+
+pub data NewStay is Json { herd: Text, paddock: Text, arrive: Date, leave: Date }
 
 // In a record of changes, a field that's left out stays as it is.
 pub data PaddockChanges {
@@ -40,7 +44,16 @@ pub table Refusal   | status: u16 | message: Str {
   not_found         | 404         | "it wasn't found"
   too_many_paddocks | 409         | "The farm has as many paddocks as it can hold."
   too_many_herds    | 409         | "The farm has as many herds as it can hold."
+  too_many_stays    | 409         | "The plan has as many stays as it can hold."
+  has_stays         | 409         | "It can't be removed, because it has stays."
+  unknown_herd      | 400         | "There's no such herd."
+  unknown_paddock   | 400         | "There's no such paddock."
+  no_days           | 400         | "A herd has to leave on a later day than it arrives."
+  in_the_past       | 409         | "A herd can't be planned to arrive or leave before today."
 }
+
+// The edit would have given this plan, which has this conflict.
+pub data Unsound { proposed: Farm, conflict: Conflict }
 
 // Makes the edit on the day that the clock shows, or else fails and changes nothing.
 pub fn apply(edit farm: Farm, change: Edit, clock: Date) {
@@ -53,8 +66,10 @@ pub fn apply(edit farm: Farm, change: Edit, clock: Date) {
     :add_herd(id, herd) => add_herd(edit draft, id, herd)
     :change_herd(id, changes) => change_herd(edit draft, id, changes)
     :remove_herd(id) => remove_herd(edit draft, id)
+    :add_stay(id, stay) => add_stay(edit draft, id, stay)
   }
 
+  if draft.first_conflict() is some(conflict) { fail Unsound { proposed: draft, conflict } }
   farm = draft
 }
 
@@ -88,6 +103,7 @@ fn change_paddock(edit farm: Farm, id: Str, changes: PaddockChanges) {
 
 fn remove_paddock(edit farm: Farm, id: Str) {
   if not farm.paddocks.has(id) { fail Refusal.not_found }
+  if farm.stays.all_by(it => it.paddock).under(id).first() is not none { fail Refusal.has_stays }
   farm.paddocks.remove(id)
 }
 
@@ -107,5 +123,24 @@ fn change_herd(edit farm: Farm, id: Str, changes: HerdChanges) {
 
 fn remove_herd(edit farm: Farm, id: Str) {
   if not farm.herds.has(id) { fail Refusal.not_found }
+  if farm.stays.all_by(it => it.herd).under(id).first() is not none { fail Refusal.has_stays }
   farm.herds.remove(id)
+}
+
+fn add_stay(edit farm: Farm, id: Str, new: NewStay) {
+  stay = checked_stay(farm, new)
+  if stay.arrive < farm.today { fail Refusal.in_the_past }
+  if farm.stays.all_by(it => it.leave).from(farm.today).count() >= max_stays_ahead {
+    fail Refusal.too_many_stays
+  }
+
+  farm.stays.insert(id, stay)
+}
+
+fn checked_stay(farm: Farm, new: NewStay) -> Stay {
+  NewStay { herd, paddock, arrive, leave } = new
+  if not farm.herds.has(herd) { fail Refusal.unknown_herd }
+  if not farm.paddocks.has(paddock) { fail Refusal.unknown_paddock }
+  if leave <= arrive { fail Refusal.no_days }
+  Stay { herd, paddock, arrive, leave }
 }

@@ -1,4 +1,108 @@
+import ./schedule { Breach }
 import ./samples { cows, march, north }
+
+fn stay(id: Str, herd: Str, paddock: Str, arrive: Int, leave: Int) -> Edit {
+  :add_stay(id, NewStay { herd, paddock, arrive: march(arrive), leave: march(leave) })
+}
+
+// Returns "ok", or why the edit was refused.
+fn outcome(edit farm: Farm, change: Edit, today: Int = 10) -> Text {
+  apply(edit farm, change, march(today)) catch e {
+    return match e {
+      Refusal(refusal) => refusal.name
+      Unsound(unsound) => match unsound.conflict {
+        :double_booked(visit, after) => "{visit.stay} is during {after.stay}"
+        :in_paddock(Breach { visit, shortfall }) => match shortfall {
+          :occupied(after) => "{visit.stay} meets {after.stay}"
+          :rest(_, days) => "{visit.stay} lacks {days} days"
+          :cover(grams) => "{visit.stay} lacks {grams} g"
+        }
+      }
+    }
+  }
+
+  "ok"
+}
+
+// The cows leave 5,000 kg on the 12th. The steers find 6,000 kg on the 22nd, and leave 3,000 kg.
+fn tight_plan() -> Farm {
+  var farm = samples.farm()
+  apply(edit farm, stay("a", "cows", "north", 10, 12), march(10))
+  apply(edit farm, stay("b", "steers", "north", 22, 28), march(10))
+  farm
+}
+
+test "an edit is refused if it leaves another herd's later stay short" {
+  var farm = tight_plan()
+  expect outcome(edit farm, :change_herd("cows", HerdChanges { size: 51 })) == "b lacks 24000 g"
+  expect outcome(edit farm, :change_herd("cows", HerdChanges { intake_kg_per_head: 12.01 }))
+    == "b lacks 1000 g"
+  expect outcome(edit farm, :change_herd("cows", HerdChanges { size: 49 })) == "ok"
+}
+
+test "the manager's changes are checked too" {
+  var farm = tight_plan()
+  cases: List<(PaddockChanges, Text)> = [
+    (PaddockChanges { min_rest_days: 11 }, "b lacks 1 days"),
+    (PaddockChanges { residual_kg_per_ha: 1_500.1 }, "b lacks 200 g"),
+    (PaddockChanges { cover_kg_per_ha: 2_999 }, "b lacks 2000 g"),
+    (PaddockChanges { regrowth_kg_per_ha: 49 }, "b lacks 36000 g"),
+    (PaddockChanges { ceiling_kg_per_ha: 3_000 }, "b lacks 100000 g"),
+    (PaddockChanges { area_ha: 1.99 }, "b lacks 24000 g"),
+    (PaddockChanges { name: "Top" }, "ok"),
+  ]
+  for (changes, expected) in cases {
+    expect outcome(edit farm, :change_paddock("north", changes)) == expected
+  }
+}
+
+test "a paddock holds one herd, and a herd is in one paddock" {
+  var farm = tight_plan()
+  expect outcome(edit farm, stay("c", "cows", "south", 11, 13)) == "c is during a"
+  expect outcome(edit farm, stay("c", "steers", "north", 11, 13)) == "c meets a"
+  expect outcome(edit farm, stay("c", "cows", "south", 12, 13)) == "ok"
+}
+
+test "a stay that's over still holds its paddock to its rest" {
+  var farm = tight_plan()
+  expect outcome(edit farm, stay("c", "cows", "north", 37, 38), today: 37) == "c lacks 1 days"
+  expect outcome(
+    edit farm,
+    :change_paddock("north", PaddockChanges { min_rest_days: 30 }),
+    today: 50,
+  ) == "ok"
+  expect outcome(edit farm, stay("c", "cows", "north", 50, 51), today: 50) == "c lacks 8 days"
+}
+
+test "a stay needs a herd, a paddock and a day that hasn't passed" {
+  var farm = samples.farm()
+  expect outcome(edit farm, stay("a", "goats", "north", 10, 11)) == "unknown_herd"
+  expect outcome(edit farm, stay("a", "cows", "west", 10, 11)) == "unknown_paddock"
+  expect outcome(edit farm, stay("a", "cows", "north", 10, 10)) == "no_days"
+  expect outcome(edit farm, stay("a", "cows", "north", 9, 11)) == "in_the_past"
+}
+
+test "a herd or a paddock that has had a stay can't be removed" {
+  var farm = tight_plan()
+  expect outcome(edit farm, :remove_herd("cows"), today: 99) == "has_stays"
+  expect outcome(edit farm, :remove_paddock("north"), today: 99) == "has_stays"
+  expect outcome(edit farm, :remove_paddock("south")) == "ok"
+}
+
+test "a plan holds 10,000 stays, besides those that are over" {
+  var farm = samples.farm()
+  for i in 1..=10_000 {
+    farm.stays.insert("{i}", Stay {
+      herd: "cows",
+      paddock: "north",
+      arrive: march(i * 20),
+      leave: march(i * 20 + 1),
+    })
+  }
+
+  expect outcome(edit farm, stay("extra", "steers", "south", 30, 31), today: 21) == "too_many_stays"
+  expect outcome(edit farm, stay("extra", "steers", "south", 30, 31), today: 22) == "ok"
+}
 
 test "a farm holds 5,000 paddocks" {
   var farm = Farm {}

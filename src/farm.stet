@@ -1,9 +1,9 @@
 // The farm's records, and the plan that they add up to.
 import json { Json }
-import time { Date }
+import time { Date, DayNumber }
 import server/store
 import ./growth { Growth }
-import ./schedule { Schedule }
+import ./schedule { Breach, Schedule, Visit }
 import ./units { Area, Cover, Grams, HeadCount, Intake, Name, Regrowth, RestDays }
 
 // What the manager has set for a paddock.
@@ -20,12 +20,32 @@ pub data Paddock { terms: Terms, grass: Grams }
 
 pub data Herd is Json { name: Name, size: HeadCount, intake_kg_per_head: Intake }
 
+// The herd grazes on the day that it arrives, and not on the day that it leaves.
+pub data Stay { herd: Text, paddock: Text, arrive: Date, leave: Date }
+  where arrive.day_number() < leave.day_number()
+
+// Each is in order of leaving, so that a walk can skip the stays that are long past.
+pub data StayIndexes {
+  paddock: store.Index<(Text, Int)>,
+  herd: store.Index<(Text, Int)>,
+  leave: store.Index<Date>,
+}
+
+pub StayIndexes is store.Indexes<Text, Stay> {
+  fn add_keys(edit self, _id: Text, stay: Stay) {
+    @paddock.add((stay.paddock, stay.leave.day_number()))
+    @herd.add((stay.herd, stay.leave.day_number()))
+    @leave.add(stay.leave)
+  }
+}
+
 // `today` is the day of the latest edit, and each paddock's grass is as it stood that morning.
 // Nothing is worked out again from an earlier day, so no edit can change what has already happened.
 pub data Farm {
   today: Date = Date { year: 1970, month: 1, day: 1 },
   paddocks: store.Table<Text, Paddock> = store.Table(),
   herds: store.Table<Text, Herd> = store.Table(),
+  stays: store.Table<Text, Stay, store.InMemory, StayIndexes> = store.Table(),
 }
 
 pub Farm is store.Tables
@@ -35,8 +55,22 @@ pub fn Farm.today_at(self, clock: Date) -> Date {
   if clock > @today { clock } else { @today }
 }
 
-pub fn Farm.schedule(self, paddock: Paddock) -> Schedule {
+fn Farm.visit(self, id: Str, stay: Stay) -> Visit {
+  herd = @herds.get(stay.herd) else panic("a herd that has stays is never removed")
+  Visit {
+    stay: id,
+    arrive: stay.arrive.day_number(),
+    leave: stay.leave.day_number(),
+    demand: units.grams_eaten(herd.size, herd.intake_kg_per_head),
+  }
+}
+
+pub fn Farm.schedule(self, id: Str, paddock: Paddock) -> Schedule {
   terms = paddock.terms
+
+  // The paddock has had its rest from any stay that ended earlier than this.
+  since = @today.day_number() - terms.min_rest_days
+  stays = @stays.all_by(it => it.paddock).under(id).from((id, since)).to_list()
   Schedule {
     today: @today.day_number(),
     grass: paddock.grass,
@@ -46,15 +80,37 @@ pub fn Farm.schedule(self, paddock: Paddock) -> Schedule {
     },
     min_rest: terms.min_rest_days,
     residual: units.grams_on(terms.area_ha, terms.residual_kg_per_ha),
-    visits: [],
+    visits: stays.map(((stay_id, stay)) => @visit(stay_id, stay)),
   }
+}
+
+// A herd's stays that aren't over, in order of leaving.
+fn Farm.route(self, herd: Str) -> List<Visit> {
+  stays = @stays.all_by(it => it.herd).under(herd).from((herd, @today.day_number())).to_list()
+  stays.map(((id, stay)) => @visit(id, stay))
+}
+
+pub type Conflict = double_booked(visit: Visit, after: Visit) | in_paddock(Breach)
+
+// Checks the whole plan, so that no edit has to know which stays it can affect.
+pub fn Farm.first_conflict(self) -> Conflict? {
+  for herd in @herds.all().keys() {
+    visits = @route(herd)
+    if schedule.first_overlap(visits) is some(i) { return :double_booked(visits[i], visits[i - 1]) }
+  }
+
+  for (id, paddock) in @paddocks.all().to_list() {
+    if @schedule(id, paddock).first_breach() is some(breach) { return :in_paddock(breach) }
+  }
+
+  none
 }
 
 // Takes the days since the last edit to have gone as planned.
 pub fn Farm.catch_up(edit self, clock: Date) {
   if clock <= @today { return }
   for (id, paddock) in @paddocks.all().to_list() {
-    grass = @schedule(paddock).grass_on(clock.day_number())
+    grass = @schedule(id, paddock).grass_on(clock.day_number())
     @paddocks.put(id, Paddock { ..paddock, grass })
   }
 

@@ -53,7 +53,7 @@ fn show(_: Worker, request: Request, id: Str, period: Period) -> GrassReply {
     last =
       error.check_field("days", first.plus_days(period.days - 1), "can't go past the year 9999")
 
-    outlook = state.farm.schedule(paddock).outlook(first.day_number(), last.day_number())
+    outlook = state.farm.schedule(id, paddock).outlook(first.day_number(), last.day_number())
     GrassReply {
       residual_kg_per_ha: paddock.terms.residual_kg_per_ha,
       days: outlook.map(day => reply_for(day, paddock.terms.area_ha)),

@@ -3,7 +3,7 @@ import json { Json }
 import server/http { Response }
 import server/saved_state { Tx }
 import ./calendar
-import ./edits { Edit, Refusal }
+import ./edits { Edit, Refusal, Unsound }
 import ./farm { Farm }
 import ./state { State }
 
@@ -15,8 +15,11 @@ pub fn save<E>(
   change: Edit,
   reply: fn(Farm) -> Response fails E,
 ) -> Response {
-  edits.apply(edit state.farm, change, calendar.date_at(tx.now)) catch refusal {
-    return refused(refusal)
+  edits.apply(edit state.farm, change, calendar.date_at(tx.now)) catch e {
+    return match e {
+      Refusal(refusal) => refused(refusal.status, refusal.name, refusal.message)
+      Unsound(_) => refused(409, "conflict", "The plan would break a limit.")
+    }
   }
 
   reply(state.farm)
@@ -24,9 +27,6 @@ pub fn save<E>(
 
 data RefusalReply is Json { error: Text, message: Text }
 
-fn refused(refusal: Refusal) -> Response {
-  http.json(refusal.status, json.encode(RefusalReply {
-    error: refusal.name,
-    message: refusal.message,
-  }))
+fn refused(status: u16, code: Str, message: Str) -> Response {
+  http.json(status, json.encode(RefusalReply { error: code, message }))
 }

@@ -79,6 +79,22 @@ pub spec fn Schedule.follows(self, visit: Visit, earlier: Visit) -> Bool {
   any i in 1..@visits.size { @visits[i] == visit and @visits[i - 1] == earlier }
 }
 
+// Returns the position of the first visit that begins before the one ahead of it has ended.
+pub fn first_overlap(visits: [Visit]) -> Size? {
+  claim (result is none) == are_apart(visits)
+  claim if result is some(i) {
+    1 <= i < visits.size and visits[i].arrive < visits[i - 1].leave
+  }
+
+  for i in 1..visits.size {
+    invariant are_apart(visits[..min(i, visits.size)])
+
+    if visits[i].arrive < visits[i - 1].leave { return i }
+  }
+
+  none
+}
+
 // Returns the first visit that comes too soon, or else the first that leaves too little grass.
 // The past isn't judged: a rest that ended before today, or the grass left before today.
 pub fn Schedule.first_breach(self) -> Breach? {

@@ -12,7 +12,7 @@ pub const database = saved_state.Database<State>.new()
 pub State is saved_state.Stored {
   fn rules(before: State, after: State, edit tx: Tx) {
     // A new table won't compile until it's listed here.
-    Farm { today: _, paddocks, herds: _ } = after.farm
+    Farm { today: _, paddocks, herds: _, stays: _ } = after.farm
     was = before.farm
 
     // Anyone's edit may bring the grass up to a new day.
