@@ -55,8 +55,17 @@ pub fn Farm.today_at(self, clock: Date) -> Date {
   if clock > @today { clock } else { @today }
 }
 
+// These two are for an id that a stay holds.
+pub fn Farm.herd(self, id: Str) -> Herd {
+  @herds.get(id) else panic("a herd that has stays is never removed")
+}
+
+pub fn Farm.paddock(self, id: Str) -> Paddock {
+  @paddocks.get(id) else panic("a paddock that has stays is never removed")
+}
+
 fn Farm.visit(self, id: Str, stay: Stay) -> Visit {
-  herd = @herds.get(stay.herd) else panic("a herd that has stays is never removed")
+  herd = @herd(stay.herd)
   Visit {
     stay: id,
     arrive: stay.arrive.day_number(),

@@ -12,11 +12,13 @@ import ./grass_routes
 import ./herd_routes
 import ./paddock_routes
 import ./state { database }
+import ./stay_routes
 
 fn add_routes(edit router: http.Router<Text>) {
   paddock_routes.add_routes(edit router)
   grass_routes.add_routes(edit router)
   herd_routes.add_routes(edit router)
+  stay_routes.add_routes(edit router)
   router.health("/healthz", () => true)
 }
 

@@ -1,10 +1,10 @@
-// How a route makes its edit, and what it answers if that's refused.
-import json { Json }
+// How a route makes its edit.
 import server/http { Response }
 import server/saved_state { Tx }
 import ./calendar
 import ./edits { Edit, Refusal, Unsound }
 import ./farm { Farm }
+import ./refusals
 import ./state { State }
 
 // Call this inside `database.write`. The store makes one change at a time, so an edit is checked
@@ -17,16 +17,10 @@ pub fn save<E>(
 ) -> Response {
   edits.apply(edit state.farm, change, calendar.date_at(tx.now)) catch e {
     return match e {
-      Refusal(refusal) => refused(refusal.status, refusal.name, refusal.message)
-      Unsound(_) => refused(409, "conflict", "The plan would break a limit.")
+      Refusal(refusal) => refusals.refused(refusal)
+      Unsound(unsound) => refusals.conflict(state.farm, unsound)
     }
   }
 
   reply(state.farm)
-}
-
-data RefusalReply is Json { error: Text, message: Text }
-
-fn refused(status: u16, code: Str, message: Str) -> Response {
-  http.json(status, json.encode(RefusalReply { error: code, message }))
 }

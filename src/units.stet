@@ -35,6 +35,11 @@ pub fn per_hectare(grass: Grams, area: Area) -> KgPerHectare {
   KgPerHectare.units(grass / area.units)
 }
 
+// Rounds up, so that a shortfall is never shown as nothing.
+pub fn lacking_per_hectare(grams: Int, area: Area) -> KgPerHectare {
+  KgPerHectare.units(grams.ceil_div(area.units))
+}
+
 test "a cover is converted to grams exactly" {
   expect grams_on(2.5, 3_000) == 7_500_000 and grams_on(0.01, 0.1) == 1
   expect grams_grown(2.5, 40.5) == 101_250
@@ -42,3 +47,4 @@ test "a cover is converted to grams exactly" {
 }
 
 expect per_hectare(7_500_249, 2.5) == 3_000 and in_kg(1_500) == 1.5
+expect lacking_per_hectare(1, 2.5) == 0.1

@@ -1,0 +1,67 @@
+// The routes for stays.
+import error
+import json { Json }
+import time { Date }
+import server/http { Request, Response }
+import server/verbs { Verbs }
+import ./access { Worker }
+import ./calendar
+import ./edits { NewStay }
+import ./farm { Farm, Stay }
+import ./saving { save }
+import ./state { database }
+
+pub fn add_routes(edit router: http.Router<Text>) {
+  router.read("GET /stays", list)
+  router.read("GET /stays/:id", show)
+  router.write("POST /stays", add)
+}
+
+data StayReply is Json { id: Text, herd: Text, paddock: Text, arrive: Date, leave: Date }
+
+fn reply_for(id: Str, stay: Stay) -> StayReply {
+  StayReply { id, herd: stay.herd, paddock: stay.paddock, arrive: stay.arrive, leave: stay.leave }
+}
+
+fn find(farm: Farm, id: Str) -> StayReply { reply_for(id, error.found(farm.stays.get(id))) }
+
+type PageSize = Int where 1 <= it <= 1_000
+
+data Wanted is http.Query {
+  herd: Text?,
+  paddock: Text?,
+  from: Date?,
+  cursor: Text = "",
+  limit: PageSize = 100,
+}
+
+fn Wanted.matches(self, stay: Stay) -> Bool {
+  (@herd is none or @herd == stay.herd) and (@paddock is none or @paddock == stay.paddock)
+}
+
+data StaysReply { stays: List<StayReply>, next: Text? }
+StaysReply is Json { writes_null = true }
+
+// Lists the stays that end on `from` or later, in order of leaving.
+fn list(_: Worker, request: Request, wanted: Wanted) -> StaysReply {
+  clock = calendar.date_at(Clock.now())
+  database.read(request, state => {
+    rows = state.farm.stays.all_by(it => it.leave).from(wanted.from else state.farm.today_at(clock))
+    page = rows.page(wanted.cursor, wanted.limit, (id, stay) => {
+      if wanted.matches(stay) { some(reply_for(id, stay)) } else { none }
+    })
+
+    StaysReply { stays: page.items, next: page.next }
+  })
+}
+
+fn show(_: Worker, request: Request, id: Str) -> StayReply {
+  database.read(request, state => find(state.farm, id))
+}
+
+fn add(caller: Worker, request: Request, new: NewStay) -> Response {
+  database.write(request, caller, (state, tx) => {
+    id = tx.new_id()
+    save(edit state, tx, :add_stay(id, new), farm => http.json_of(201, find(farm, id)))
+  })
+}

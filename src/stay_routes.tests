@@ -1,0 +1,85 @@
+import server/scenarios
+import ./main
+import ./scene { Ids, grazier, manager, plan }
+
+fn with_farm(steps: fn(Ids)) {
+  scenarios.run(main.main, settings: scene.tokens, () => steps(scene.set_up_farm()))
+}
+
+test "a stay shows in its paddock's projection" with scenarios {
+  with_farm(ids => {
+    added = plan(ids.cows, ids.north, 2, 4)
+    expect added.status() == 201
+      and grazier().get("/stays/{added.text_at("id")}").body == added.body
+
+    grass = grazier().get("/paddocks/{ids.north}/grass?days=4")
+    expect [0, 1, 2, 3].map(i => grass.text_at("days.{i}.evening_kg_per_ha"))
+      == ["3050.0", "2800.0", "2550.0", "2600.0"]
+    expect grass.text_at("days.2.stay") == added.text_at("id")
+      and grass.json_at("days.3.stay") == "null"
+    expect grass.text_at("days.2.grown_kg") == "100.000"
+      and grass.text_at("days.2.eaten_kg") == "600.000"
+  })
+}
+
+test "a refusal names the later stay and the cover that it would lack" with scenarios {
+  with_farm(ids => {
+    expect plan(ids.cows, ids.north, 1, 3).status() == 201
+    later = plan(ids.steers, ids.north, 13, 19).text_at("id")
+
+    refused = grazier().patch("/herds/{ids.cows}", `{"size":51}`)
+    expect refused.status() == 409 and refused.text_at("error") == "short_of_cover"
+    expect refused.text_at("stay.id") == later and refused.text_at("stay.herd") == ids.steers
+    expect refused.json_at("shortfall") == `{"kg":24.000,"kg_per_ha":12.0}`
+    expect refused.text_at("message")
+      == "The stay of Steers in North from 2027-03-13 to 2027-03-19 would be 12.0 kg/ha short of the residual cover."
+    expect grazier().get("/herds/{ids.cows}").int_at("size") == 50
+
+    // It's measured against the paddock as the edit would leave it, and rounded up.
+    smaller = manager().patch("/paddocks/{ids.north}", `{"area_ha":1.99}`)
+    expect smaller.json_at("shortfall") == `{"kg":24.000,"kg_per_ha":12.1}`
+  })
+}
+
+test "a refusal names the later stay and the rest that it would lack" with scenarios {
+  with_farm(ids => {
+    later = plan(ids.steers, ids.north, 10, 11).text_at("id")
+    refused = plan(ids.cows, ids.north, 1, 3)
+    expect refused.status() == 409 and refused.text_at("error") == "short_of_rest"
+    expect refused.text_at("stay.id") == later and refused.json_at("shortfall") == `{"days":3}`
+    expect not refused.json_at("other_stay").contains(`"id"`)  // It was never saved.
+    expect grazier().get("/stays").int_at("stays.size") == 1
+  })
+}
+
+test "a refusal says how many days two stays would share" with scenarios {
+  with_farm(ids => {
+    first = plan(ids.cows, ids.north, 2, 7).text_at("id")
+    inside = plan(ids.steers, ids.north, 3, 5)
+    expect inside.text_at("error") == "paddock_occupied" and inside.int_at("shortfall.days") == 2
+
+    elsewhere = plan(ids.cows, ids.south, 6, 9)
+    expect elsewhere.text_at("error") == "herd_double_booked"
+    expect elsewhere.int_at("shortfall.days") == 1 and elsewhere.text_at("other_stay.id") == first
+  })
+}
+
+test "stays are listed by herd, paddock and date, a page at a time" with scenarios {
+  with_farm(ids => {
+    third = plan(ids.steers, ids.north, 20, 21).text_at("id")
+    first = plan(ids.cows, ids.north, 1, 3).text_at("id")
+    second = plan(ids.cows, ids.south, 3, 5).text_at("id")
+
+    page = grazier().get("/stays?limit=2")
+    expect page.text_at("stays.0.id") == first and page.text_at("stays.1.id") == second
+    rest = grazier().get("/stays?limit=2&cursor={page.text_at("next")}")
+    expect rest.text_at("stays.0.id") == third and rest.json_at("next") == "null"
+
+    expect grazier().get("/stays?herd={ids.cows}").int_at("stays.size") == 2
+    expect grazier().get("/stays?herd={ids.cows}&paddock={ids.north}").int_at("stays.size") == 1
+
+    scenarios.move_clock(scenarios.day * 3)
+    expect grazier().get("/stays").text_at("stays.0.id") == second
+    expect grazier().get("/stays?from=2027-01-01").text_at("stays.0.id") == first
+  })
+}
