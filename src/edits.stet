@@ -16,6 +16,8 @@ pub type Edit =
   | change_herd(Text, HerdChanges)
   | remove_herd(Text)
   | add_stay(Text, NewStay)
+  | shift_stay(Text, StayChanges)
+  | cancel_stay(Text)
 
 pub data NewStay is Json { herd: Text, paddock: Text, arrive: Date, leave: Date }
 
@@ -40,6 +42,9 @@ pub data HerdChanges {
 
 pub HerdChanges is Json { null_is_none = false }
 
+pub data StayChanges { paddock: Text? = none, arrive: Date? = none, leave: Date? = none }
+pub StayChanges is Json { null_is_none = false }
+
 pub table Refusal   | status: u16 | message: Str {
   not_found         | 404         | "it wasn't found"
   too_many_paddocks | 409         | "The farm has as many paddocks as it can hold."
@@ -50,6 +55,8 @@ pub table Refusal   | status: u16 | message: Str {
   unknown_paddock   | 400         | "There's no such paddock."
   no_days           | 400         | "A herd has to leave on a later day than it arrives."
   in_the_past       | 409         | "A herd can't be planned to arrive or leave before today."
+  stay_under_way    | 409         | "The stay has begun, so only the day of leaving can change."
+  stay_over         | 409         | "The stay is over, so it can't change."
 }
 
 // The edit would have given this plan, which has this conflict.
@@ -67,6 +74,8 @@ pub fn apply(edit farm: Farm, change: Edit, clock: Date) {
     :change_herd(id, changes) => change_herd(edit draft, id, changes)
     :remove_herd(id) => remove_herd(edit draft, id)
     :add_stay(id, stay) => add_stay(edit draft, id, stay)
+    :shift_stay(id, changes) => shift_stay(edit draft, id, changes)
+    :cancel_stay(id) => cancel_stay(edit draft, id)
   }
 
   if draft.first_conflict() is some(conflict) { fail Unsound { proposed: draft, conflict } }
@@ -135,6 +144,36 @@ fn add_stay(edit farm: Farm, id: Str, new: NewStay) {
   }
 
   farm.stays.insert(id, stay)
+}
+
+fn shift_stay(edit farm: Farm, id: Str, changes: StayChanges) {
+  was = farm.stays.get(id) else fail Refusal.not_found
+  if was.status(farm.today) is :over { fail Refusal.stay_over }
+
+  stay = checked_stay(farm, NewStay {
+    herd: was.herd,
+    paddock: changes.paddock else was.paddock,
+    arrive: changes.arrive else was.arrive,
+    leave: changes.leave else was.leave,
+  })
+
+  if was.status(farm.today) is :under_way {
+    if stay.arrive != was.arrive or stay.paddock != was.paddock { fail Refusal.stay_under_way }
+    if stay.leave < farm.today { fail Refusal.in_the_past }
+  } else if stay.arrive < farm.today {
+    fail Refusal.in_the_past
+  }
+
+  farm.stays.put(id, stay)
+}
+
+fn cancel_stay(edit farm: Farm, id: Str) {
+  stay = farm.stays.get(id) else fail Refusal.not_found
+  match stay.status(farm.today) {
+    :planned => farm.stays.remove(id)
+    :under_way => fail Refusal.stay_under_way
+    :over => fail Refusal.stay_over
+  }
 }
 
 fn checked_stay(farm: Farm, new: NewStay) -> Stay {

@@ -89,6 +89,52 @@ test "a herd or a paddock that has had a stay can't be removed" {
   expect outcome(edit farm, :remove_paddock("south")) == "ok"
 }
 
+fn shift(id: Str, arrive: Int, leave: Int) -> Edit {
+  :shift_stay(id, StayChanges { arrive: march(arrive), leave: march(leave) })
+}
+
+test "a shift is checked against later stays, and a canceled stay frees its grass" {
+  var farm = tight_plan()
+  expect outcome(edit farm, shift("a", 11, 13)) == "b lacks 1 days"
+  expect outcome(edit farm, shift("b", 22, 29)) == "b lacks 500000 g"
+  expect outcome(edit farm, :cancel_stay("a")) == "ok"
+  expect outcome(edit farm, shift("b", 22, 29)) == "ok"
+  expect outcome(edit farm, :cancel_stay("a")) == "not_found"
+}
+
+test "a stay that has begun can only change its day of leaving" {
+  var farm = tight_plan()
+  expect outcome(edit farm, :cancel_stay("b"), today: 25) == "stay_under_way"
+  expect outcome(edit farm, shift("b", 25, 28), today: 25) == "stay_under_way"
+  expect outcome(edit farm, :shift_stay("b", StayChanges { paddock: "south" }), today: 25)
+    == "stay_under_way"
+  expect outcome(edit farm, shift("b", 22, 24), today: 25) == "in_the_past"
+  expect outcome(edit farm, shift("b", 22, 25), today: 25) == "ok"
+  expect outcome(edit farm, shift("b", 22, 26), today: 25) == "ok"
+}
+
+test "a stay is open all through its first day, and locked after its last" {
+  var farm = tight_plan()
+  expect outcome(edit farm, shift("a", 10, 11), today: 13) == "stay_over"
+  expect outcome(edit farm, :cancel_stay("a"), today: 13) == "stay_over"
+  expect outcome(edit farm, shift("b", 21, 23), today: 22) == "in_the_past"
+  expect outcome(edit farm, :cancel_stay("b"), today: 22) == "ok"
+}
+
+test "setting the clock back doesn't unlock the past" {
+  var farm = tight_plan()
+  expect outcome(edit farm, stay("c", "cows", "south", 15, 16), today: 15) == "ok"
+  expect outcome(edit farm, :cancel_stay("a"), today: 10) == "stay_over"
+}
+
+test "a herd's new size doesn't change what it has already eaten" {
+  var farm = tight_plan()
+  expect outcome(edit farm, :change_herd("cows", HerdChanges { size: 51 }), today: 11)
+    == "b lacks 12000 g"
+  expect outcome(edit farm, :change_herd("cows", HerdChanges { size: 5_000 }), today: 12) == "ok"
+  expect farm.paddock("north").grass == 5_000_000
+}
+
 test "a plan holds 10,000 stays, besides those that are over" {
   var farm = samples.farm()
   for i in 1..=10_000 {

@@ -24,6 +24,15 @@ pub data Herd is Json { name: Name, size: HeadCount, intake_kg_per_head: Intake 
 pub data Stay { herd: Text, paddock: Text, arrive: Date, leave: Date }
   where arrive.day_number() < leave.day_number()
 
+pub type Status = planned | under_way | over
+pub Status is Json
+
+// Today's moves can still be changed, so a stay is planned all through the day that it begins, and
+// under way all through the day that it ends.
+pub fn Stay.status(self, today: Date) -> Status {
+  if @arrive >= today { :planned } else if @leave >= today { :under_way } else { :over }
+}
+
 // Each is in order of leaving, so that a walk can skip the stays that are long past.
 pub data StayIndexes {
   paddock: store.Index<(Text, Int)>,

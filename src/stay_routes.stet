@@ -6,8 +6,8 @@ import server/http { Request, Response }
 import server/verbs { Verbs }
 import ./access { Worker }
 import ./calendar
-import ./edits { NewStay }
-import ./farm { Farm, Stay }
+import ./edits { NewStay, StayChanges }
+import ./farm { Farm, Status, Stay }
 import ./saving { save }
 import ./state { database }
 
@@ -15,15 +15,33 @@ pub fn add_routes(edit router: http.Router<Text>) {
   router.read("GET /stays", list)
   router.read("GET /stays/:id", show)
   router.write("POST /stays", add)
+  router.write("PATCH /stays/:id", shift)
+  router.write("DELETE /stays/:id", cancel)
 }
 
-data StayReply is Json { id: Text, herd: Text, paddock: Text, arrive: Date, leave: Date }
-
-fn reply_for(id: Str, stay: Stay) -> StayReply {
-  StayReply { id, herd: stay.herd, paddock: stay.paddock, arrive: stay.arrive, leave: stay.leave }
+data StayReply is Json {
+  id: Text,
+  herd: Text,
+  paddock: Text,
+  arrive: Date,
+  leave: Date,
+  status: Status,
 }
 
-fn find(farm: Farm, id: Str) -> StayReply { reply_for(id, error.found(farm.stays.get(id))) }
+fn reply_for(id: Str, stay: Stay, today: Date) -> StayReply {
+  StayReply {
+    id,
+    herd: stay.herd,
+    paddock: stay.paddock,
+    arrive: stay.arrive,
+    leave: stay.leave,
+    status: stay.status(today),
+  }
+}
+
+fn find(farm: Farm, id: Str, clock: Date) -> StayReply {
+  reply_for(id, error.found(farm.stays.get(id)), farm.today_at(clock))
+}
 
 type PageSize = Int where 1 <= it <= 1_000
 
@@ -46,9 +64,10 @@ StaysReply is Json { writes_null = true }
 fn list(_: Worker, request: Request, wanted: Wanted) -> StaysReply {
   clock = calendar.date_at(Clock.now())
   database.read(request, state => {
-    rows = state.farm.stays.all_by(it => it.leave).from(wanted.from else state.farm.today_at(clock))
+    today = state.farm.today_at(clock)
+    rows = state.farm.stays.all_by(it => it.leave).from(wanted.from else today)
     page = rows.page(wanted.cursor, wanted.limit, (id, stay) => {
-      if wanted.matches(stay) { some(reply_for(id, stay)) } else { none }
+      if wanted.matches(stay) { some(reply_for(id, stay, today)) } else { none }
     })
 
     StaysReply { stays: page.items, next: page.next }
@@ -56,12 +75,30 @@ fn list(_: Worker, request: Request, wanted: Wanted) -> StaysReply {
 }
 
 fn show(_: Worker, request: Request, id: Str) -> StayReply {
-  database.read(request, state => find(state.farm, id))
+  clock = calendar.date_at(Clock.now())
+  database.read(request, state => find(state.farm, id, clock))
 }
 
 fn add(caller: Worker, request: Request, new: NewStay) -> Response {
   database.write(request, caller, (state, tx) => {
     id = tx.new_id()
-    save(edit state, tx, :add_stay(id, new), farm => http.json_of(201, find(farm, id)))
+    save(edit state, tx, :add_stay(id, new), farm => http.json_of(201, find(farm, id, farm.today)))
+  })
+}
+
+fn shift(caller: Worker, request: Request, id: Str, changes: StayChanges) -> Response {
+  database.write(request, caller, (state, tx) => {
+    save(
+      edit state,
+      tx,
+      :shift_stay(id, changes),
+      farm => http.json_of(200, find(farm, id, farm.today)),
+    )
+  })
+}
+
+fn cancel(caller: Worker, request: Request, id: Str) -> Response {
+  database.write(request, caller, (state, tx) => {
+    save(edit state, tx, :cancel_stay(id), _ => http.empty(204))
   })
 }

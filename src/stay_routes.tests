@@ -64,6 +64,27 @@ test "a refusal says how many days two stays would share" with scenarios {
   })
 }
 
+test "any grazier shifts or cancels a stay, until it's locked" with scenarios {
+  with_farm(ids => {
+    first = "/stays/{plan(ids.cows, ids.north, 1, 3).text_at("id")}"
+    second = "/stays/{plan(ids.cows, ids.north, 20, 21).text_at("id")}"
+    gil = scene.signed_in("gil")
+    moved = gil.patch(
+      second,
+      json.object().put("paddock", ids.south).put("arrive", "2027-03-19").finish(),
+    )
+    expect moved.text_at("paddock") == ids.south and moved.text_at("status") == "planned"
+    expect moved.text_at("arrive") == "2027-03-19" and moved.text_at("leave") == "2027-03-21"
+    expect gil.delete(second).status() == 204 and gil.get(second).status() == 404
+
+    scenarios.move_clock(scenarios.day)
+    expect gil.patch(first, `{"leave":"2027-03-02"}`).text_at("status") == "under_way"
+    scenarios.move_clock(scenarios.day)
+    expect gil.get(first).text_at("status") == "over"
+    expect manager().delete(first).text_at("error") == "stay_over"
+  })
+}
+
 test "stays are listed by herd, paddock and date, a page at a time" with scenarios {
   with_farm(ids => {
     third = plan(ids.steers, ids.north, 20, 21).text_at("id")
