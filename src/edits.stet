@@ -112,7 +112,7 @@ fn change_paddock(edit farm: Farm, id: Str, changes: PaddockChanges) {
 
 fn remove_paddock(edit farm: Farm, id: Str) {
   if not farm.paddocks.has(id) { fail Refusal.not_found }
-  if farm.stays.all_by(it => it.paddock).under(id).first() is not none { fail Refusal.has_stays }
+  if farm.has_stays_in(id) { fail Refusal.has_stays }
   farm.paddocks.remove(id)
 }
 
@@ -132,7 +132,7 @@ fn change_herd(edit farm: Farm, id: Str, changes: HerdChanges) {
 
 fn remove_herd(edit farm: Farm, id: Str) {
   if not farm.herds.has(id) { fail Refusal.not_found }
-  if farm.stays.all_by(it => it.herd).under(id).first() is not none { fail Refusal.has_stays }
+  if farm.has_stays_of(id) { fail Refusal.has_stays }
   farm.herds.remove(id)
 }
 

@@ -73,6 +73,14 @@ pub fn Farm.paddock(self, id: Str) -> Paddock {
   @paddocks.get(id) else panic("a paddock that has stays is never removed")
 }
 
+pub fn Farm.has_stays_of(self, herd: Str) -> Bool {
+  @stays.all_by(it => it.herd).under(herd).first() is not none
+}
+
+pub fn Farm.has_stays_in(self, paddock: Str) -> Bool {
+  @stays.all_by(it => it.paddock).under(paddock).first() is not none
+}
+
 fn Farm.visit(self, id: Str, stay: Stay) -> Visit {
   herd = @herd(stay.herd)
   Visit {

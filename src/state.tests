@@ -2,8 +2,14 @@
 // would notice if a rule were weakened or removed.
 import ./samples { march, north }
 
-fn is_allowed(role: Int, make_edit: fn(edit Farm)) -> Bool {
-  before = State { farm: samples.farm() }
+fn stay(arrive: Int, leave: Int, paddock: Str = "north") -> Stay {
+  Stay { herd: "cows", paddock, arrive: march(arrive), leave: march(leave) }
+}
+
+// It's March 10, and the cows are in the north paddock from the 8th to the 12th.
+fn is_allowed(role: Int = access.manager_role, make_edit: fn(edit Farm)) -> Bool {
+  var before = State { farm: samples.farm() }
+  before.farm.stays.insert("a", stay(8, 12))
   var after = copy before, tx = saved_state.fake_tx("ann", Moment.epoch(), role)
   make_edit(edit after.farm)
   saved_state.run_rules(before, after, edit tx)
@@ -25,4 +31,32 @@ test "only the manager changes a paddock or its limits" {
   }) == is_manager
 
   expect is_allowed(role, farm => farm.catch_up(march(11)))
+}
+
+test "where a herd was before today never changes" {
+  expect is_allowed(farm => farm.stays.put("a", stay(8, 10)))
+  expect not is_allowed(farm => farm.stays.put("a", stay(8, 9)))
+  expect not is_allowed(farm => farm.stays.put("a", stay(9, 12)))
+  expect not is_allowed(farm => farm.stays.put("a", stay(8, 12, "south")))
+  expect not is_allowed(farm => farm.stays.put("b", stay(1, 2, "south")))
+  expect not is_allowed(farm => farm.stays.remove("a"))
+  expect not is_allowed(farm => { farm.today = march(9) })
+}
+
+test "every stay has its herd and its paddock" {
+  expect is_allowed(farm => farm.herds.remove("steers"))
+  expect not is_allowed(farm => farm.herds.remove("cows"))
+  expect not is_allowed(farm => farm.paddocks.remove("north"))
+  expect not is_allowed(farm => farm.stays.put("b", stay(20, 21, "west")))
+  expect not is_allowed(farm => farm.stays.put("b", Stay {
+    ..stay(20, 21, "south"),
+    herd: "goats",
+  }))
+}
+
+test "the plan keeps every limit" {
+  expect is_allowed(farm => farm.stays.put("b", stay(22, 28)))
+  expect not is_allowed(farm => farm.stays.put("b", stay(21, 22)))
+  expect not is_allowed(farm => farm.stays.put("b", stay(22, 29)))
+  expect not is_allowed(farm => farm.stays.put("b", stay(11, 12, "south")))
 }
