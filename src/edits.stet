@@ -2,6 +2,7 @@
 import json { Json }
 import time { Date }
 import ./farm { Conflict, Farm, Herd, Paddock, Stay, Terms }
+import ./soundness
 import ./units { Area, Cover, HeadCount, Intake, Name, Regrowth, RestDays }
 
 const max_paddocks = 5_000
@@ -64,6 +65,9 @@ pub data Unsound { proposed: Farm, conflict: Conflict }
 
 // Makes the edit on the day that the clock shows, or else fails and changes nothing.
 pub fn apply(edit farm: Farm, change: Edit, clock: Date) {
+  claim if succeeds { soundness.is_sound(farm) }
+  claim if fails { identical(farm, old farm) }
+
   var draft = copy farm
   draft.catch_up(clock)
   match change {

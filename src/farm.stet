@@ -4,6 +4,7 @@ import time { Date, DayNumber }
 import server/store
 import ./growth { Growth }
 import ./schedule { Breach, Schedule, Visit }
+import ./soundness
 import ./units { Area, Cover, Grams, HeadCount, Intake, Name, Regrowth, RestDays }
 
 // What the manager has set for a paddock.
@@ -81,6 +82,55 @@ pub fn Farm.has_stays_in(self, paddock: Str) -> Bool {
   @stays.all_by(it => it.paddock).under(paddock).first() is not none
 }
 
+// These two return the stays that end on `since` or later, in order of leaving.
+fn Farm.stays_of(self, herd: Str, since: Int) -> List<(Text, Stay)> {
+  claim every (id, stay) in result { @stays.row(id) == stay and stay.herd == herd }
+  claim every id: Text {
+    if @stays.row(id) is some(stay) and stay.herd == herd and stay.leave.day_number() >= since {
+      any row in result { row.0 == id }
+    }
+  }
+
+  rows = @stays.all_by(it => it.herd).under(herd).from((herd, since)).to_list()
+  prove every id: Text {
+    if @stays.row(id) is some(stay) and stay.herd == herd and stay.leave.day_number() >= since {
+      rows.map(row => row.0).has(id)
+    }
+  }
+
+  rows
+}
+
+fn Farm.stays_in(self, paddock: Str, since: Int) -> List<(Text, Stay)> {
+  claim every (id, stay) in result { @stays.row(id) == stay and stay.paddock == paddock }
+  claim every id: Text {
+    if @stays.row(id) is some(stay)
+        and stay.paddock == paddock
+        and stay.leave.day_number() >= since {
+      any row in result { row.0 == id }
+    }
+  }
+
+  rows = @stays.all_by(it => it.paddock).under(paddock).from((paddock, since)).to_list()
+  prove every id: Text {
+    if @stays.row(id) is some(stay)
+        and stay.paddock == paddock
+        and stay.leave.day_number() >= since {
+      rows.map(row => row.0).has(id)
+    }
+  }
+
+  rows
+}
+
+fn Farm.visits(self, stays: [(Text, Stay)]) -> List<Visit> {
+  proved require every (id, stay) in stays { @stays.row(id) == stay }
+  claim result.size == stays.size
+  claim every i, visit in result { visit.stay == stays[i].0 and soundness.is_visit(self, visit) }
+
+  stays.map(((id, stay)) => @visit(id, stay))
+}
+
 fn Farm.visit(self, id: Str, stay: Stay) -> Visit {
   herd = @herd(stay.herd)
   Visit {
@@ -92,11 +142,12 @@ fn Farm.visit(self, id: Str, stay: Stay) -> Visit {
 }
 
 pub fn Farm.schedule(self, id: Str, paddock: Paddock) -> Schedule {
+  claim soundness.is_schedule(self, id, paddock, result)
+
   terms = paddock.terms
 
   // The paddock has had its rest from any stay that ended earlier than this.
   since = @today.day_number() - terms.min_rest_days
-  stays = @stays.all_by(it => it.paddock).under(id).from((id, since)).to_list()
   Schedule {
     today: @today.day_number(),
     grass: paddock.grass,
@@ -106,20 +157,23 @@ pub fn Farm.schedule(self, id: Str, paddock: Paddock) -> Schedule {
     },
     min_rest: terms.min_rest_days,
     residual: units.grams_on(terms.area_ha, terms.residual_kg_per_ha),
-    visits: stays.map(((stay_id, stay)) => @visit(stay_id, stay)),
+    visits: @visits(@stays_in(id, since)),
   }
 }
 
 // A herd's stays that aren't over, in order of leaving.
 fn Farm.route(self, herd: Str) -> List<Visit> {
-  stays = @stays.all_by(it => it.herd).under(herd).from((herd, @today.day_number())).to_list()
-  stays.map(((id, stay)) => @visit(id, stay))
+  claim if schedule.are_apart(result) { soundness.herd_is_in_one_place(self, herd) }
+
+  @visits(@stays_of(herd, @today.day_number()))
 }
 
 pub type Conflict = double_booked(visit: Visit, after: Visit) | in_paddock(Breach)
 
 // Checks the whole plan, so that no edit has to know which stays it can affect.
 pub fn Farm.first_conflict(self) -> Conflict? {
+  claim if result is none { soundness.is_sound(self) }
+
   for herd in @herds.all().keys() {
     visits = @route(herd)
     if schedule.first_overlap(visits) is some(i) { return :double_booked(visits[i], visits[i - 1]) }

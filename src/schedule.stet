@@ -196,6 +196,14 @@ pub data Outlook { day: DayNumber, visit: Visit?, morning: Grams, evening: Grams
 // Returns each day from `first` through `last`. It's for a schedule that has no breach.
 pub fn Schedule.outlook(self, first: DayNumber, last: DayNumber) -> List<Outlook> {
   require @today <= first <= last
+  claim result.size == last - first + 1
+  claim if are_apart(@visits) {
+    every i, row in result {
+      row.day == first + i
+        and row.morning == @projected(row.day)
+        and row.evening == @projected(row.day + 1)
+    }
+  }
 
   var days = List<Outlook>(), morning = @grass_on(first)
   for day in first..last + 1 {

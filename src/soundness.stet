@@ -1,0 +1,90 @@
+// What it means for a farm's stored rows to keep its limits. Only claims use this. It reads the
+// rows themselves, and calls none of the code that it judges.
+import ./farm { Farm, Paddock, Stay }
+import ./schedule { Schedule, Visit }
+
+// The visit has the dates of a stored stay, and the appetite of that stay's herd.
+pub spec fn is_visit(farm: Farm, visit: Visit) -> Bool {
+  farm.stays.row(visit.stay) is some(stay)
+    and farm.herds.row(stay.herd) is some(herd)
+    and visit.arrive == stay.arrive.day_number()
+    and visit.leave == stay.leave.day_number()
+    and visit.demand == herd.size * herd.intake_kg_per_head.units * 10
+}
+
+pub spec fn lists(visits: [Visit], id: Text) -> Bool {
+  any visit in visits { visit.stay == id }
+}
+
+// The schedule has this paddock's numbers and no other paddock's stays. It has each stay that isn't
+// over, or that the paddock is still resting from.
+pub spec fn is_schedule(farm: Farm, id: Text, paddock: Paddock, found: Schedule) -> Bool {
+  terms = paddock.terms
+  area = terms.area_ha.units
+  found.today == farm.today.day_number()
+    and found.grass == paddock.grass
+    and found.growth.per_day == area * terms.regrowth_kg_per_ha.units
+    and found.growth.ceiling == area * terms.ceiling_kg_per_ha.units
+    and found.residual == area * terms.residual_kg_per_ha.units
+    and found.min_rest == terms.min_rest_days
+    and (every visit in found.visits {
+      is_visit(farm, visit) and farm.stays.row(visit.stay)?.paddock == id
+    })
+    and every stay_id: Text {
+      if farm.stays.row(stay_id) is some(stay)
+          and stay.paddock == id
+          and stay.leave.day_number() + found.min_rest >= found.today {
+        lists(found.visits, stay_id)
+      }
+    }
+}
+
+pub spec fn paddock_is_sound(farm: Farm, id: Text) -> Bool {
+  if farm.paddocks.row(id) is some(paddock) {
+    any found: Schedule { is_schedule(farm, id, paddock, found) and found.is_sound() }
+  } else {
+    true
+  }
+}
+
+spec fn is_open(farm: Farm, stay: Stay) -> Bool {
+  stay.leave.day_number() >= farm.today.day_number()
+}
+
+// The days from the end of one stay to the start of the other, which is negative if they overlap.
+spec fn gap(a: Stay, b: Stay) -> Int {
+  max(b.arrive.day_number() - a.leave.day_number(), a.arrive.day_number() - b.leave.day_number())
+}
+
+pub spec fn herd_is_in_one_place(farm: Farm, herd: Text) -> Bool {
+  every a_id: Text {
+    every b_id: Text {
+      if a_id != b_id and farm.stays.row(a_id) is some(a) and farm.stays.row(b_id) is some(b) {
+        if a.herd == herd and b.herd == herd and is_open(farm, a) and is_open(farm, b) {
+          gap(a, b) >= 0
+        }
+      }
+    }
+  }
+}
+
+pub spec fn is_sound(farm: Farm) -> Bool {
+  (every id: Text { paddock_is_sound(farm, id) }) and every id: Text {
+    if farm.herds.row(id) is not none { herd_is_in_one_place(farm, id) }
+  }
+}
+
+// **No paddock is grazed too soon.** This holds of any two stays, however long ago the first was.
+pub proof fn no_paddock_is_grazed_too_soon(farm: Farm, a_id: Text, b_id: Text) {
+  require is_sound(farm), a_id != b_id
+  claim if farm.stays.row(a_id) is some(a)
+      and farm.stays.row(b_id) is some(b)
+      and a.paddock == b.paddock
+      and farm.paddocks.row(b.paddock) is some(paddock) {
+    if b.arrive.day_number() >= max(a.arrive.day_number(), farm.today.day_number()) {
+      b.arrive.day_number() - a.leave.day_number() >= paddock.terms.min_rest_days
+    }
+  }
+
+  if farm.stays.row(b_id) is some(b) { prove paddock_is_sound(farm, b.paddock) }
+}
