@@ -173,6 +173,7 @@ pub type Conflict = double_booked(visit: Visit, after: Visit) | in_paddock(Breac
 // Checks the whole plan, so that no edit has to know which stays it can affect.
 pub fn Farm.first_conflict(self) -> Conflict? {
   claim if result is none { soundness.is_sound(self) }
+  claim if result is some(:in_paddock(breach)) { soundness.has_breach(self, breach) }
 
   for herd in @herds.all().keys() {
     visits = @route(herd)

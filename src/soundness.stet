@@ -1,7 +1,7 @@
 // What it means for a farm's stored rows to keep its limits. Only claims use this. It reads the
 // rows themselves, and calls none of the code that it judges.
 import ./farm { Farm, Paddock, Stay }
-import ./schedule { Schedule, Visit }
+import ./schedule { Breach, Schedule, Visit }
 
 // The visit has the dates of a stored stay, and the appetite of that stay's herd.
 pub spec fn is_visit(farm: Farm, visit: Visit) -> Bool {
@@ -45,6 +45,14 @@ pub spec fn paddock_is_sound(farm: Farm, id: Text) -> Bool {
   } else {
     true
   }
+}
+
+pub spec fn has_breach(farm: Farm, breach: Breach) -> Bool {
+  farm.stays.row(breach.visit.stay) is some(stay)
+    and farm.paddocks.row(stay.paddock) is some(paddock)
+    and any found: Schedule {
+      is_schedule(farm, stay.paddock, paddock, found) and found.has_breach(breach)
+    }
 }
 
 spec fn is_open(farm: Farm, stay: Stay) -> Bool {

@@ -4,6 +4,7 @@ import server/saved_state { Tx }
 import server/store
 import ./access
 import ./farm { Farm, Stay }
+import ./soundness
 
 pub type State { pub farm: Farm = Farm {} }
 pub State is store.Tables
@@ -38,7 +39,8 @@ pub State is saved_state.Stored {
       past_part(old_row, today) == past_part(new_row, today)
     })
 
-    tx.guard_rule("where a herd was before today never changes", same_past)
+    kept_past = tx.keeps_rule("where a herd was before today never changes", same_past)
+    proved require kept_past
 
     are_linked = stays.all_new_values(was.stays, stay => stay.herd, id => herds.has(id))
       and stays.all_new_values(was.stays, stay => stay.paddock, id => paddocks.has(id))
@@ -55,5 +57,10 @@ pub State is saved_state.Stored {
     // Routes refuse a conflict themselves, and name it. This is for one that forgets to.
     is_sound = are_linked and after.farm.first_conflict() is none
     tx.guard_rule("the plan keeps every limit", is_sound)
+    if not tx.skips_proof {
+      proved require if soundness.is_sound(was) { soundness.is_sound(after.farm) }
+    }
   }
 }
+
+pub proof fn a_new_farm_is_sound() { claim soundness.is_sound(State {}.farm) }
