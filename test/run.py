@@ -1,0 +1,117 @@
+#!/usr/bin/env python3
+"""Fills the built server with a farm, times each kind of request, and checks what outlasts a kill.
+
+Usage: PROGRAM=path PORT=number run.py [PADDOCKS HERDS STAYS], in an empty folder.
+The default is a large real farm, whose five herds move every day for a year.
+"""
+import http.client
+import json
+import os
+import subprocess
+import sys
+import time
+from concurrent.futures import ThreadPoolExecutor
+from datetime import date, timedelta
+
+MANAGER, GRAZIER = "manager-token-for-tests", "grazier-token-for-tests"
+PADDOCK = dict(name="草" * 100, area_ha=2, cover_kg_per_ha=3000, regrowth_kg_per_ha=400,
+               min_rest_days=0, residual_kg_per_ha=1500)
+HERD = dict(name="牛" * 100, size=50, intake_kg_per_head=12)
+slowest = {}
+
+
+def start(zone):
+    settings = dict(os.environ, TZ=zone, MANAGER_TOKENS=f"mia:{MANAGER}", GRAZIER_TOKENS=f"gus:{GRAZIER}")
+    with open("server.log", "a") as log:
+        server = subprocess.Popen([os.environ["PROGRAM"]], env=settings, stdout=subprocess.PIPE, stderr=log)
+    assert server.stdout.readline().startswith(b"ready"), "the server didn't start"
+    return server
+
+
+def send(method, route, body=None, token=GRAZIER, **parts):
+    began = time.monotonic()
+    connection = http.client.HTTPConnection("127.0.0.1", int(os.environ["PORT"]), timeout=60)
+    headers = {"authorization": f"Bearer {token}", "content-type": "application/json"}
+    connection.request(method, route.format(**parts), body and json.dumps(body, default=str), headers)
+    response = connection.getresponse()
+    reply = json.loads(response.read() or "null")
+    connection.close()
+    name = f"{method} {route}"
+    slowest[name] = max(slowest.get(name, 0), time.monotonic() - began)
+    return response.status, reply
+
+
+def expect(status, *request, **options):
+    actual, reply = send(*request, **options)
+    assert actual == status, (request, actual, reply)
+    return reply
+
+
+def all_stays():
+    stays, cursor = [], ""
+    while cursor is not None:
+        page = expect(200, "GET", "/stays?limit=1000&cursor={cursor}", cursor=cursor)
+        stays += page["stays"]
+        cursor = page["next"]
+    return stays
+
+
+def fill(paddock_count, herd_count, stay_count):
+    paddocks = [expect(201, "POST", "/paddocks", PADDOCK, MANAGER) for _ in range(paddock_count)]
+    herds = [expect(201, "POST", "/herds", HERD) for _ in range(herd_count)]
+
+    # The plan starts well after today, so that midnight can pass during the test.
+    first_day = date.fromisoformat(paddocks[0]["today"]) + timedelta(5)
+    moves_a_day = min(paddock_count, herd_count)
+    for i in range(stay_count):
+        arrive = first_day + timedelta(i // moves_a_day)
+        expect(201, "POST", "/stays", dict(herd=herds[i % herd_count]["id"], paddock=paddocks[i % paddock_count]["id"],
+                                           arrive=arrive, leave=arrive + timedelta(1)))
+
+
+def try_each_route(last):
+    herd, paddock = last["herd"], last["paddock"]
+    expect(200, "GET", "/paddocks")
+    expect(200, "GET", "/herds")
+    grass = expect(200, "GET", "/paddocks/{id}/grass?from={day}&days=366", id=paddock, day=last["arrive"])
+    assert len(grass["days"]) == 366 and grass["days"][0]["stay"] == last["id"]
+    assert expect(409, "PATCH", "/herds/{id}", dict(size=1000), id=herd)["error"] == "short_of_cover"
+    expect(200, "PATCH", "/herds/{id}", dict(size=51), id=herd)
+    expect(200, "PATCH", "/paddocks/{id}", dict(residual_kg_per_ha=1600), MANAGER, id=paddock)
+    expect(200, "PATCH", "/stays/{id}", dict(leave="9999-12-31"), id=last["id"])
+    expect(409, "DELETE", "/herds/{id}", id=herd)
+    expect(409, "DELETE", "/paddocks/{id}", token=MANAGER, id=paddock)
+    expect(204, "DELETE", "/stays/{id}", id=last["id"])
+
+    # Sixteen callers want the place that's now free, and one gets it.
+    wanted = {field: last[field] for field in ("herd", "paddock", "arrive", "leave")}
+    with ThreadPoolExecutor(16) as pool:
+        statuses = sorted(pool.map(lambda _: send("POST", "/stays", wanted)[0], range(16)))
+    assert statuses == [201] + [409] * 15, statuses
+
+
+def main():
+    paddock_count, herd_count, stay_count = map(int, sys.argv[1:] or (200, 5, 1825))
+    server = start("WEST12")
+    try:
+        fill(paddock_count, herd_count, stay_count)
+        try_each_route(all_stays()[-1])
+        before = all_stays()
+        server.kill()
+        server.wait()
+
+        # This zone is a day ahead, so the next edit has to bring every paddock up to a new day.
+        server = start("EAST-12")
+        assert all_stays() == before and len(before) == stay_count
+        changed = expect(200, "PATCH", "/paddocks/{id}", dict(name="Top"), MANAGER, id=before[0]["paddock"])
+        assert changed["cover_kg_per_ha"] > PADDOCK["cover_kg_per_ha"]
+        server.terminate()
+        assert server.wait(20) == 0, "the server didn't stop cleanly"
+    finally:
+        server.kill()
+
+    for name, seconds in slowest.items():
+        print(f"{seconds * 1000:7.0f} ms at most: {name}")
+
+
+main()
