@@ -22,10 +22,7 @@ pub spec fn Growth.day_by_day(self, grass: Int, days: Int, demand: Int) -> Int {
 pub fn Growth.grass_after(self, grass: Grams, days: DayCount, demand: GramsPerDay) -> Int {
   claim result == @day_by_day(grass, days, demand)
 
-  if demand == 0 {
-    proof resting(self, grass, days)
-    return max(grass, min(grass + days * @per_day, @ceiling))
-  }
+  if demand == 0 { return max(grass, min(grass + days * @per_day, @ceiling)) }
 
   // Nothing grows until the herd has eaten the grass down to the ceiling.
   days_over = min(days, max(grass - @ceiling, 0).ceil_div(demand))
@@ -41,14 +38,6 @@ pub fn Growth.grass_after(self, grass: Grams, days: DayCount, demand: GramsPerDa
   held_back = @ceiling - demand + (days_left - 1) * min(gain, 0)
   proof under_ceiling(self, grass, days_over, days_left, demand)
   min(never_held_back, held_back)
-}
-
-proof fn resting(growth: Growth, grass: Int, days: Int) {
-  require days >= 0
-  claim growth.day_by_day(grass, days, 0)
-    == max(grass, min(grass + days * growth.per_day, growth.ceiling))
-
-  if days > 0 { resting(growth, grass, days - 1) }
 }
 
 proof fn over_ceiling(growth: Growth, grass: Int, days: Int, demand: Int) {

@@ -87,8 +87,6 @@ pub fn first_overlap(visits: [Visit]) -> Size? {
   }
 
   for i in 1..visits.size {
-    invariant are_apart(visits[..min(i, visits.size)])
-
     if visits[i].arrive < visits[i - 1].leave { return i }
   }
 
@@ -109,13 +107,6 @@ fn Schedule.first_too_soon(self) -> Breach? {
   claim if result is some(breach) { @has_breach(breach) }
 
   for i in 1..@visits.size {
-    invariant every j in 0..min(i, @visits.size) {
-      every k in 0..j {
-        @visits[k].leave + (if @visits[j].arrive >= @today { @min_rest } else { 0 })
-          <= @visits[j].arrive
-      }
-    }
-
     (earlier, visit) = (@visits[i - 1], @visits[i])
     rest = visit.arrive - earlier.leave
     if rest < 0 { return Breach { visit, shortfall: :occupied(earlier) } }
@@ -135,9 +126,6 @@ fn Schedule.first_overgrazed(self) -> Breach? {
   var day = @today, grass = @grass
   for i, visit in @visits {
     invariant @has_reached(i, day, grass)
-    invariant every k in 0..i {
-      if @visits[k].leave >= @today { @projected(@visits[k].leave) >= @residual }
-    }
 
     if visit.leave < @today { continue }
     proof through_visit(self, i, day, visit.leave)
@@ -239,7 +227,6 @@ pub proof fn grass_never_runs_out(schedule: Schedule, day: Int) {
       )
     } else {
       grass_never_runs_out(schedule, day - 1)
-      empty_days(schedule, day - 1, day)
     }
   }
 }

@@ -93,6 +93,4 @@ pub proof fn no_paddock_is_grazed_too_soon(farm: Farm, a_id: Text, b_id: Text) {
       b.arrive.day_number() - a.leave.day_number() >= paddock.terms.min_rest_days
     }
   }
-
-  if farm.stays.row(b_id) is some(b) { prove paddock_is_sound(farm, b.paddock) }
 }

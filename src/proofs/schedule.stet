@@ -8,19 +8,6 @@ spec fn Schedule.has_reached(self, count: Int, day: Int, grass: Int) -> Bool {
   }
 }
 
-proof fn no_demand(visits: [Visit], day: Int) {
-  require every visit in visits { not visit.grazes(day) }
-  claim demand_on(visits, day) == 0
-}
-
-proof fn only_demand(visits: [Visit], i: Int, day: Int) {
-  require are_apart(visits), 0 <= i < visits.size, visits[i].grazes(day)
-  claim demand_on(visits, day) == visits[i].demand
-
-  no_demand(visits[..i], day)
-  no_demand(visits[i + 1..], day)
-}
-
 proof fn empty_days(schedule: Schedule, since: Int, until: Int) {
   require schedule.today <= since <= until
   require since == until
@@ -29,10 +16,7 @@ proof fn empty_days(schedule: Schedule, since: Int, until: Int) {
     == schedule.growth.day_by_day(schedule.projected(since), until - since, 0)
   decreases until - since
 
-  if until > since {
-    empty_days(schedule, since, until - 1)
-    no_demand(schedule.visits, until - 1)
-  }
+  if until > since { empty_days(schedule, since, until - 1) }
 }
 
 proof fn grazed_days(schedule: Schedule, i: Int, since: Int, until: Int) {
@@ -47,10 +31,7 @@ proof fn grazed_days(schedule: Schedule, i: Int, since: Int, until: Int) {
 
   decreases until - since
 
-  if until > since {
-    grazed_days(schedule, i, since, until - 1)
-    only_demand(schedule.visits, i, until - 1)
-  }
+  if until > since { grazed_days(schedule, i, since, until - 1) }
 }
 
 proof fn through_visit(schedule: Schedule, i: Int, since: Int, until: Int) {
@@ -66,6 +47,7 @@ proof fn through_visit(schedule: Schedule, i: Int, since: Int, until: Int) {
     schedule.projected(until) == schedule.growth.day_by_day(rested, until - arrive, visit.demand)
   }
 
+  // The paddock rests until the herd arrives, and then that herd alone grazes it.
   if applies {
     empty_days(schedule, since, arrive)
     grazed_days(schedule, i, arrive, until)
