@@ -14,3 +14,18 @@
 5. Two edits made at once can't both succeed if together they break a limit, and an edit that was accepted isn't lost.
 6. Only the manager changes a paddock or its limits, and nobody sees or changes anything without a token.
 7. The past can't be rewritten: no edit changes where a herd was, or what it ate, before today.
+
+## Other rules that a user would notice
+- The manager may do all that a grazier may. There can be several managers, but no name or token can be in both lists.
+- A new paddock counts as rested. Two stays of the same herd need the rest between them too.
+- A new minimum rest applies to stays that begin today or later, counted from the last stay even if that's over. A new residual applies to stays that end today or later.
+- If an edit causes several conflicts, one is named: a herd in two places before anything else, and in a paddock an overlap or a short rest before short cover.
+- A stay that a refused edit would have added is named without an id.
+- Grass that's over the ceiling stays, and grows again once it's been eaten down to it.
+- A paddock that's resized keeps its cover in kg/ha, rounded down to the gram of grass.
+- Covers are shown rounded down to 0.1 kg/ha, and shortfalls rounded up. Past days' grass isn't kept, but past stays are.
+- Days that have passed are taken to have gone as planned. The manager corrects the grass by sending a measured cover.
+- Once an edit has been saved on some date, the farm's today is never earlier, even if the clock or TZ is set back. So an edit under a clock that's far ahead locks the days in between, and only a backup undoes that.
+- A herd or a paddock can't be removed while it has any stay, even a past one. Names needn't be unique.
+- A name has 1 to 100 characters, an area is 0.01 to 100,000 ha, a cover is at most 100,000 kg/ha, and regrowth at most 1,000 kg/ha a day. A rest is at most 3,650 days. A herd has 1 to 1,000,000 head, and each eats 0.01 to 1,000 kg a day. Areas and intakes have two decimal places, and kg/ha has one.
+- A farm holds 5,000 paddocks, 5,000 herds and 10,000 stays that aren't over.
