@@ -1,10 +1,7 @@
 # Notes
 
 ## Open questions about the spec
-- **Are the two limits set for each paddock, or for the farm?** Here each paddock has its own. A manager who wants one pair gives every paddock the same.
-- **Who changes a herd?** Here any grazier may change any herd and any stay, and so may the manager. Herds have no owners.
-- **May two herds share a paddock?** Here they may not, even if its minimum rest is 0.
-- **What if the grass is measured, and there's less than the plan needs?** The spec checks every edit, so the measurement is refused too, until the stay that's named has been shortened or canceled. The same goes for a herd that has already grown.
+None.
 
 ## What must always hold
 1. No herd is planned into a paddock that hasn't had its minimum rest.
@@ -16,6 +13,10 @@
 7. The past can't be rewritten: no edit changes where a herd was, or what it ate, before today.
 
 ## Other rules that a user would notice
+- Each paddock has its own minimum rest and residual cover.
+- Any grazier may change any herd and any stay. Herds have no owners.
+- Herds never share a paddock, even if its minimum rest is 0.
+- A measurement or a larger herd that leaves grazing still to come short is refused like any other edit, until the stay that's named has been shortened or canceled.
 - The manager may do all that a grazier may. There can be several managers, but no name or token can be in both lists.
 - A new paddock counts as rested. Two stays of the same herd need the rest between them too.
 - A new minimum rest applies to stays that begin today or later, counted from the last stay even if that's over. A new residual applies to stays that end today or later.
