@@ -2,6 +2,7 @@
 import json { Json }
 import time { Date }
 import ./farm { Conflict, Farm, Herd, Paddock, Stay, Terms }
+import ./schedule { Breach }
 import ./soundness
 import ./units { Area, Cover, HeadCount, Intake, Name, Regrowth, RestDays }
 
@@ -67,6 +68,14 @@ pub data Unsound { proposed: Farm, conflict: Conflict }
 pub fn apply(edit farm: Farm, change: Edit, clock: Date) {
   claim if succeeds { soundness.is_sound(farm) }
   claim if fails { identical(farm, old farm) }
+
+  // A refusal for cover can be acted on, since the stay that it names has grazing to give up.
+  claim if fails Unsound {
+    proposed,
+    conflict: :in_paddock(Breach { visit, shortfall: :cover(_) }),
+  } {
+    soundness.has_grazing_left(proposed, visit.stay)
+  }
 
   var draft = copy farm
   draft.catch_up(clock)

@@ -1,4 +1,3 @@
-import ./schedule { Breach }
 import ./samples { cows, march, north }
 
 fn stay(id: Str, herd: Str, paddock: Str, arrive: Int, leave: Int) -> Edit {
@@ -133,6 +132,34 @@ test "a herd's new size doesn't change what it has already eaten" {
     == "b lacks 12000 g"
   expect outcome(edit farm, :change_herd("cows", HerdChanges { size: 5_000 }), today: 12) == "ok"
   expect farm.paddock("north").grass == 5_000_000
+}
+
+test "on any day, giving up the grazing that's named lets in an edit that's short of cover" {
+  var farm = tight_plan()
+  today = each(10..=29)
+  change: Edit = each(
+    :change_paddock("north", PaddockChanges { cover_kg_per_ha: 0 }),
+    :change_paddock("north", PaddockChanges { residual_kg_per_ha: 100_000 }),
+    :change_paddock("north", PaddockChanges { regrowth_kg_per_ha: 0 }),
+    :change_paddock("north", PaddockChanges { ceiling_kg_per_ha: 0 }),
+    :change_paddock("north", PaddockChanges { area_ha: 0.01 }),
+    :change_herd("cows", HerdChanges { size: 1_000_000 }),
+    :change_herd("steers", HerdChanges { intake_kg_per_head: 1_000 }),
+  )
+
+  for (id, booked) in farm.stays.all().to_list() {
+    if outcome(edit farm, change, today).starts_with("{id} lacks") {
+      give_up: Edit = if booked.arrive < march(today) {
+        :shift_stay(id, StayChanges { leave: march(today) })
+      } else {
+        :cancel_stay(id)
+      }
+
+      expect outcome(edit farm, give_up, today) == "ok"
+    }
+  }
+
+  expect outcome(edit farm, change, today) == "ok"
 }
 
 test "a plan holds 10,000 stays, besides those that are over" {

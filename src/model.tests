@@ -49,7 +49,8 @@ fn Model.problems(self) -> List<Text> {
   for booking in @bookings {
     field = @fields[booking.field]
     lacking = field.residual - @grass_on(booking.field, booking.leave)
-    if booking.leave >= @today and lacking > 0 {
+    grazing_days_left = booking.leave - max(booking.arrive, @today)
+    if grazing_days_left > 0 and lacking > 0 {
       found.push("{booking.id} lacks {lacking * 1_000} g")
     }
 

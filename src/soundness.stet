@@ -55,6 +55,12 @@ pub spec fn has_breach(farm: Farm, breach: Breach) -> Bool {
     }
 }
 
+// The stay's herd eats there today, or on some later day.
+pub spec fn has_grazing_left(farm: Farm, id: Text) -> Bool {
+  farm.stays.row(id) is some(stay)
+    and max(stay.arrive.day_number(), farm.today.day_number()) < stay.leave.day_number()
+}
+
 spec fn is_open(farm: Farm, stay: Stay) -> Bool {
   stay.leave.day_number() >= farm.today.day_number()
 }
