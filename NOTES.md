@@ -5,9 +5,9 @@ None.
 
 ## What must always hold
 1. No herd is planned into a paddock that hasn't had its minimum rest.
-2. No herd is planned to leave less than the residual cover, whichever edit took the grass: its own, another herd's or the manager's.
+2. No stay with a day of grazing still to come is planned to leave less than the residual cover, whichever edit took the grass: its own, another herd's or the manager's.
 3. A paddock holds one herd at a time, and a herd is in one paddock at a time.
-4. A refused edit changes nothing, and names a stay that really falls short, and by how much.
+4. A refused edit changes nothing, and names a stay that really falls short, and by how much. A refusal for cover never names a stay that has no grazing left.
 5. Two edits made at once can't both succeed if together they break a limit, and an edit that was accepted isn't lost.
 6. Only the manager changes a paddock or its limits, and nobody sees or changes anything without a token.
 7. The past can't be rewritten: no edit changes where a herd was, or what it ate, before today.
@@ -19,7 +19,7 @@ None.
 - A measurement or a larger herd that leaves grazing still to come short is refused like any other edit, until the stay that's named has been shortened or canceled.
 - The manager may do all that a grazier may. There can be several managers, but no name or token can be in both lists.
 - A new paddock counts as rested. Two stays of the same herd need the rest between them too.
-- A new minimum rest applies to stays that begin today or later, counted from the last stay even if that's over. A new residual applies to stays that end today or later.
+- A new minimum rest applies to stays that begin today or later, counted from the last stay even if that's over. A new residual applies to stays that end tomorrow or later.
 - If an edit causes several conflicts, one is named: a herd in two places before anything else, and in a paddock an overlap or a short rest before short cover.
 - A stay that a refused edit would have added is named without an id.
 - Grass that's over the ceiling stays, and grows again once it's been eaten down to it.

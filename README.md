@@ -50,15 +50,17 @@ A PATCH changes only the fields that it sends. A write that repeats an `idempote
 
 - **Growth levels off at a ceiling,** which is 4,000 kg/ha unless the manager sets another. Each day the grass grows by its regrowth, but not past the ceiling, and then the herd eats its size times its intake. Weights are dry matter.
 - **A herd grazes on the day that it arrives, and not on the day that it leaves.** After it leaves on the 10th, a rest of 21 days lets the next herd arrive on the 31st.
+- **A stay that ends today has done its grazing, and isn't judged for cover.** So a stay under way can always be ended today, and is then in the way of no measurement or other edit. It's judged again if it's extended.
 - **Days before today are locked.** A stay can be shifted or canceled through the day that it begins. After that only its day of leaving can change, to today or later, and once that day has passed nothing can. A change to a herd or a paddock applies from this morning.
 
 ## What's proved, and what's tested
 
 These are proved, taking the store library's word for how its tables behave:
-- No route can save a plan in which a stay that hasn't begun lacks its rest, a stay that isn't over leaves less than the residual cover, or two stays that aren't over share a day and a paddock or a herd.
+- No route can save a plan in which a stay that hasn't begun lacks its rest, a stay with grazing still to come leaves less than the residual cover, or two stays that aren't over share a day and a paddock or a herd.
 - In such a plan, no paddock's grass runs out on any day, and the passing of days can't make a paddock's stays break its limits.
 - The grass in the check and in the projection is what growing and eating one day at a time gives, to the gram.
 - Given a paddock's stays in order, the check objects only if they overlap or break a limit. The stay that it names for rest or cover is short by exactly the amount that it finds.
+- A refusal for cover never names a stay that has no grazing left.
 - An edit that's refused leaves the farm as it was.
 - No route changes where a herd was before the farm's today, and that day never goes back.
 

@@ -53,7 +53,7 @@ pub spec fn Schedule.keeps_rest(self) -> Bool {
 
 pub spec fn Schedule.keeps_cover(self) -> Bool {
   every visit in @visits {
-    if visit.leave >= @today { @projected(visit.leave) >= @residual }
+    if visit.leave > @today { @projected(visit.leave) >= @residual }
   }
 }
 
@@ -71,7 +71,7 @@ pub spec fn Schedule.has_breach(self, breach: Breach) -> Bool {
       and visit.arrive >= @today
       and visit.arrive - earlier.leave + days == @min_rest
     :cover(grams) =>
-      grams > 0 and visit.leave >= @today and @projected(visit.leave) + grams == @residual
+      grams > 0 and visit.leave > @today and @projected(visit.leave) + grams == @residual
   }
 }
 
@@ -94,7 +94,8 @@ pub fn first_overlap(visits: [Visit]) -> Size? {
 }
 
 // Returns the first visit that comes too soon, or else the first that leaves too little grass.
-// The past isn't judged: a rest that ended before today, or the grass left before today.
+// The past isn't judged: a rest that ended before today, or the grass of a visit that has done its
+// grazing, as one that ends today has.
 pub fn Schedule.first_breach(self) -> Breach? {
   claim (result is none) == @is_sound()
   claim if result is some(breach) { @has_breach(breach) }
@@ -127,7 +128,7 @@ fn Schedule.first_overgrazed(self) -> Breach? {
   for i, visit in @visits {
     invariant @has_reached(i, day, grass)
 
-    if visit.leave < @today { continue }
+    if visit.leave <= @today { continue }
     proof through_visit(self, i, day, visit.leave)
     left = @rest_and_graze(grass, day, visit.leave, visit)
     if left < @residual { return Breach { visit, shortfall: :cover(@residual - left) } }

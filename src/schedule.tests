@@ -47,6 +47,12 @@ test "only the days that are left of a visit take grass" {
   expect shortfall([visit(50, 60, 999), visit(90, 103, 160)]) == :cover(150)
 }
 
+test "a visit is judged for cover until the day that it ends" {
+  expect Schedule { ..with_visits([visit(90, 100)]), grass: 0 }.first_breach() is none
+  expect Schedule { ..with_visits([visit(90, 101)]), grass: 0 }.first_breach()?.shortfall
+    == :cover(300)
+}
+
 test "the grass is known on any morning" {
   schedule = with_visits([visit(80, 85), visit(98, 102, 60), visit(112, 114, 110)])
   mornings = [100, 101, 102, 103, 112, 113, 114, 115, 900].map(day => Int(schedule.grass_on(day)))
