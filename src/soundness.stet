@@ -1,7 +1,7 @@
 // What it means for a farm's stored rows to keep its limits. Only claims use this. It reads the
 // rows themselves, and calls none of the code that it judges.
 import ./farm { Farm, Paddock, Stay }
-import ./schedule { Breach, Schedule, Visit }
+import ./schedule { Breach, Schedule, Visit, are_apart }
 
 // The visit has the dates of a stored stay, and the appetite of that stay's herd.
 pub spec fn is_visit(farm: Farm, visit: Visit) -> Bool {
@@ -97,6 +97,18 @@ pub proof fn no_paddock_is_grazed_too_soon(farm: Farm, a_id: Text, b_id: Text) {
       and farm.paddocks.row(b.paddock) is some(paddock) {
     if b.arrive.day_number() >= max(a.arrive.day_number(), farm.today.day_number()) {
       b.arrive.day_number() - a.leave.day_number() >= paddock.terms.min_rest_days
+    }
+  }
+}
+
+// **No grazing that's still to come takes a paddock under its residual.**
+pub proof fn no_paddock_is_overgrazed(farm: Farm, id: Text) {
+  require is_sound(farm), has_grazing_left(farm, id)
+  claim if farm.stays.row(id) is some(stay) and farm.paddocks.row(stay.paddock) is some(paddock) {
+    any found: Schedule {
+      is_schedule(farm, stay.paddock, paddock, found)
+        and are_apart(found.visits)
+        and found.projected(stay.leave.day_number()) >= found.residual
     }
   }
 }
