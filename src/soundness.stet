@@ -1,7 +1,46 @@
 // What it means for a farm's stored rows to keep its limits. Only claims use this. It reads the
 // rows themselves, and calls none of the code that it judges.
+part proofs/soundness
+
 import ./farm { Farm, Paddock, Stay }
-import ./schedule { Breach, Schedule, Visit, are_apart }
+import ./schedule { Breach, Schedule, Visit, are_apart, demand_on }
+
+pub spec fn grazes(stay: Stay, paddock: Text, day: Int) -> Bool {
+  stay.paddock == paddock and stay.arrive.day_number() <= day < stay.leave.day_number()
+}
+
+// The grams that the stay's herd eats in a day.
+pub spec fn appetite(farm: Farm, stay: Stay) -> Int {
+  if farm.herds.row(stay.herd) is some(herd) {
+    herd.size * herd.intake_kg_per_head.units * 10
+  } else {
+    0
+  }
+}
+
+pub spec fn eaten_on(farm: Farm, paddock: Text, day: Int) -> Int {
+  farm.stays.entries()
+    .sum(row => if grazes(row.1, paddock, day) { appetite(farm, row.1) } else { 0 })
+}
+
+// The grams of grass in a paddock on the morning of `day`, if every stay goes as planned.
+pub spec fn grass_on(farm: Farm, id: Text, paddock: Paddock, day: Int) -> Int {
+  decreases day - farm.today.day_number()
+
+  if day <= farm.today.day_number() { return paddock.grass }
+  terms = paddock.terms
+  day_before = grass_on(farm, id, paddock, day - 1)
+  room = max(terms.area_ha.units * terms.ceiling_kg_per_ha.units - day_before, 0)
+  day_before
+    + min(terms.area_ha.units * terms.regrowth_kg_per_ha.units, room)
+    - eaten_on(farm, id, day - 1)
+}
+
+// The grams that the stay would leave its paddock under the residual, if it's more than 0.
+pub spec fn cover_lacking(farm: Farm, stay: Stay, paddock: Paddock) -> Int {
+  residual = paddock.terms.area_ha.units * paddock.terms.residual_kg_per_ha.units
+  residual - grass_on(farm, stay.paddock, paddock, stay.leave.day_number())
+}
 
 // The visit has the dates of a stored stay, and the appetite of that stay's herd.
 pub spec fn is_visit(farm: Farm, visit: Visit) -> Bool {
@@ -105,10 +144,28 @@ pub proof fn no_paddock_is_grazed_too_soon(farm: Farm, a_id: Text, b_id: Text) {
 pub proof fn no_paddock_is_overgrazed(farm: Farm, id: Text) {
   require is_sound(farm), has_grazing_left(farm, id)
   claim if farm.stays.row(id) is some(stay) and farm.paddocks.row(stay.paddock) is some(paddock) {
-    any found: Schedule {
-      is_schedule(farm, stay.paddock, paddock, found)
-        and are_apart(found.visits)
-        and found.projected(stay.leave.day_number()) >= found.residual
+    cover_lacking(farm, stay, paddock) <= 0
+  }
+
+  if farm.stays.row(id) is some(stay) and farm.paddocks.row(stay.paddock) is some(paddock) {
+    prove every found: Schedule {
+      if is_schedule(farm, stay.paddock, paddock, found) and found.is_sound() {
+        cover_lacking(farm, stay, paddock) <= 0
+      }
+    } by {
+      same_grass(farm, stay.paddock, paddock, found, stay.leave.day_number())
     }
+  }
+}
+
+// A paddock's schedule projects the grass that the farm's rows give.
+pub proof fn same_grass(farm: Farm, id: Text, paddock: Paddock, found: Schedule, day: Int) {
+  require is_schedule(farm, id, paddock, found), are_apart(found.visits)
+  claim found.projected(day) == grass_on(farm, id, paddock, day)
+  decreases day - found.today
+
+  if day > found.today {
+    same_grass(farm, id, paddock, found, day - 1)
+    same_demand(farm, id, paddock, found, day - 1)
   }
 }
