@@ -68,6 +68,7 @@ pub data Unsound { proposed: Farm, conflict: Conflict }
 pub fn apply(edit farm: Farm, change: Edit, clock: Date) {
   claim if succeeds { soundness.is_sound(farm) }
   claim if fails { identical(farm, old farm) }
+  claim if fails Unsound { proposed, conflict } { soundness.has_conflict(proposed, conflict) }
 
   // A refusal for cover can be acted on, since the stay that it names has grazing to give up.
   claim if fails Unsound {

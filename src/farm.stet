@@ -22,8 +22,7 @@ pub data Paddock { terms: Terms, grass: Grams }
 pub data Herd is Json { name: Name, size: HeadCount, intake_kg_per_head: Intake }
 
 // The herd grazes on the day that it arrives, and not on the day that it leaves.
-pub data Stay { herd: Text, paddock: Text, arrive: Date, leave: Date }
-  where arrive.day_number() < leave.day_number()
+pub data Stay { herd: Text, paddock: Text, arrive: Date, leave: Date } where arrive < leave
 
 pub type Status = planned | under_way | over
 pub Status is Json
@@ -84,11 +83,18 @@ pub fn Farm.has_stays_in(self, paddock: Str) -> Bool {
 
 // These two return the stays that end on `since` or later, in order of leaving.
 fn Farm.stays_of(self, herd: Str, since: Int) -> List<(Text, Stay)> {
-  claim every (id, stay) in result { @stays.row(id) == stay and stay.herd == herd }
+  claim every (id, stay) in result {
+    @stays.row(id) == stay and stay.herd == herd and stay.leave.day_number() >= since
+  }
+
   claim every id: Text {
     if @stays.row(id) is some(stay) and stay.herd == herd and stay.leave.day_number() >= since {
       any row in result { row.0 == id }
     }
+  }
+
+  claim every i in 1..result.size {
+    result[i - 1].1.leave.day_number() <= result[i].1.leave.day_number()
   }
 
   rows = @stays.all_by(it => it.herd).under(herd).from((herd, since)).to_list()
@@ -102,13 +108,20 @@ fn Farm.stays_of(self, herd: Str, since: Int) -> List<(Text, Stay)> {
 }
 
 fn Farm.stays_in(self, paddock: Str, since: Int) -> List<(Text, Stay)> {
-  claim every (id, stay) in result { @stays.row(id) == stay and stay.paddock == paddock }
+  claim every (id, stay) in result {
+    @stays.row(id) == stay and stay.paddock == paddock and stay.leave.day_number() >= since
+  }
+
   claim every id: Text {
     if @stays.row(id) is some(stay)
         and stay.paddock == paddock
         and stay.leave.day_number() >= since {
       any row in result { row.0 == id }
     }
+  }
+
+  claim every i in 1..result.size {
+    result[i - 1].1.leave.day_number() <= result[i].1.leave.day_number()
   }
 
   rows = @stays.all_by(it => it.paddock).under(paddock).from((paddock, since)).to_list()
@@ -125,6 +138,9 @@ fn Farm.stays_in(self, paddock: Str, since: Int) -> List<(Text, Stay)> {
 
 fn Farm.visits(self, stays: [(Text, Stay)]) -> List<Visit> {
   proved require every (id, stay) in stays { @stays.row(id) == stay }
+
+  // An index has each stay once, but the store's claims don't say so, so it's checked here.
+  require every i in 1..stays.size { stays[i - 1].0 != stays[i].0 }
   claim result.size == stays.size
   claim every i, visit in result { visit.stay == stays[i].0 and soundness.is_visit(self, visit) }
 
@@ -164,6 +180,10 @@ pub fn Farm.schedule(self, id: Str, paddock: Paddock) -> Schedule {
 // A herd's stays that aren't over, in order of leaving.
 fn Farm.route(self, herd: Str) -> List<Visit> {
   claim if schedule.are_apart(result) { soundness.herd_is_in_one_place(self, herd) }
+  claim soundness.are_in_order(result, @today.day_number())
+  claim every visit in result {
+    soundness.is_visit(self, visit) and @stays.row(visit.stay)?.herd == herd
+  }
 
   @visits(@stays_of(herd, @today.day_number()))
 }
@@ -173,7 +193,10 @@ pub type Conflict = double_booked(visit: Visit, after: Visit) | in_paddock(Breac
 // Checks the whole plan, so that no edit has to know which stays it can affect.
 pub fn Farm.first_conflict(self) -> Conflict? {
   claim if result is none { soundness.is_sound(self) }
-  claim if result is some(:in_paddock(breach)) { soundness.has_breach(self, breach) }
+  claim if result is some(conflict) { soundness.has_conflict(self, conflict) }
+  claim if result is not none { not soundness.is_sound(self) } by {
+    if result is some(found) { soundness.a_conflict_is_unsound(self, found) }
+  }
 
   for herd in @herds.all().keys() {
     visits = @route(herd)
@@ -181,7 +204,11 @@ pub fn Farm.first_conflict(self) -> Conflict? {
   }
 
   for (id, paddock) in @paddocks.all().to_list() {
-    if @schedule(id, paddock).first_breach() is some(breach) { return :in_paddock(breach) }
+    found = @schedule(id, paddock)
+    if found.first_breach() is some(breach) {
+      proof soundness.same_breach(self, id, paddock, found, breach)
+      return :in_paddock(breach)
+    }
   }
 
   none

@@ -67,11 +67,13 @@ pub spec fn Schedule.has_breach(self, breach: Breach) -> Bool {
   @visits.has(visit) and match breach.shortfall {
     :occupied(earlier) => @follows(visit, earlier) and visit.arrive < earlier.leave
     :rest(earlier, days) => @follows(visit, earlier)
-      and days > 0
+      and 0 < days <= @min_rest
       and visit.arrive >= @today
       and visit.arrive - earlier.leave + days == @min_rest
-    :cover(grams) =>
-      grams > 0 and visit.leave > @today and @projected(visit.leave) + grams == @residual
+    :cover(grams) => are_apart(@visits)
+      and grams > 0
+      and visit.leave > @today
+      and @projected(visit.leave) + grams == @residual
   }
 }
 

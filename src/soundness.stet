@@ -2,7 +2,7 @@
 // rows themselves, and calls none of the code that it judges.
 part proofs/soundness
 
-import ./farm { Farm, Paddock, Stay }
+import ./farm { Conflict, Farm, Paddock, Stay }
 import ./schedule { Breach, Schedule, Visit, are_apart, demand_on }
 
 pub spec fn grazes(stay: Stay, paddock: Text, day: Int) -> Bool {
@@ -66,6 +66,7 @@ pub spec fn is_schedule(farm: Farm, id: Text, paddock: Paddock, found: Schedule)
     and found.growth.ceiling == area * terms.ceiling_kg_per_ha.units
     and found.residual == area * terms.residual_kg_per_ha.units
     and found.min_rest == terms.min_rest_days
+    and are_in_order(found.visits, found.today - found.min_rest)
     and (every visit in found.visits {
       is_visit(farm, visit) and farm.stays.row(visit.stay)?.paddock == id
     })
@@ -84,14 +85,6 @@ pub spec fn paddock_is_sound(farm: Farm, id: Text) -> Bool {
   } else {
     true
   }
-}
-
-pub spec fn has_breach(farm: Farm, breach: Breach) -> Bool {
-  farm.stays.row(breach.visit.stay) is some(stay)
-    and farm.paddocks.row(stay.paddock) is some(paddock)
-    and any found: Schedule {
-      is_schedule(farm, stay.paddock, paddock, found) and found.has_breach(breach)
-    }
 }
 
 // The stay's herd eats there today, or on some later day.
@@ -124,6 +117,87 @@ pub spec fn herd_is_in_one_place(farm: Farm, herd: Text) -> Bool {
 pub spec fn is_sound(farm: Farm) -> Bool {
   (every id: Text { paddock_is_sound(farm, id) }) and every id: Text {
     if farm.herds.row(id) is not none { herd_is_in_one_place(farm, id) }
+  }
+}
+
+// The days that two stays have in common, if that's more than 0.
+pub spec fn shared_days(a: Stay, b: Stay) -> Int {
+  min(a.leave.day_number(), b.leave.day_number())
+    - max(a.arrive.day_number(), b.arrive.day_number())
+}
+
+// Two different stays share a day, and `other` isn't the last of them to end.
+spec fn overlaps(farm: Farm, id: Text, other_id: Text) -> Bool {
+  id != other_id
+    and farm.stays.row(id) is some(stay)
+    and farm.stays.row(other_id) is some(other)
+    and shared_days(stay, other) > 0
+    and other.leave.day_number() <= stay.leave.day_number()
+}
+
+// No herd leaves the stay's paddock after `earlier` has, until the stay begins.
+spec fn comes_next(farm: Farm, stay: Stay, earlier: Stay) -> Bool {
+  earlier.paddock == stay.paddock
+    and earlier.leave.day_number() <= stay.arrive.day_number()
+    and every id: Text {
+      if farm.stays.row(id) is some(other) and other.paddock == stay.paddock {
+        not (earlier.leave.day_number() < other.leave.day_number() <= stay.arrive.day_number())
+      }
+    }
+}
+
+pub spec fn has_breach(farm: Farm, breach: Breach) -> Bool {
+  id = breach.visit.stay
+  today = farm.today.day_number()
+  farm.stays.row(id) is some(stay)
+    and farm.paddocks.row(stay.paddock) is some(paddock)
+    and match breach.shortfall {
+      :occupied(after) => overlaps(farm, id, after.stay)
+        and farm.stays.row(after.stay) is some(other)
+        and other.paddock == stay.paddock
+        and other.leave.day_number() + paddock.terms.min_rest_days >= today
+      :rest(after, days) => farm.stays.row(after.stay) is some(earlier)
+        and comes_next(farm, stay, earlier)
+        and stay.arrive.day_number() >= today
+        and days > 0
+        and days == paddock.terms.min_rest_days - gap(earlier, stay)
+      :cover(grams) =>
+        has_grazing_left(farm, id) and grams > 0 and grams == cover_lacking(farm, stay, paddock)
+    }
+}
+
+// The conflict names stays that really break a limit, and exactly what they lack.
+pub spec fn has_conflict(farm: Farm, conflict: Conflict) -> Bool {
+  match conflict {
+    :double_booked(visit, after) => overlaps(farm, visit.stay, after.stay)
+      and farm.stays.row(visit.stay) is some(stay)
+      and farm.stays.row(after.stay) is some(other)
+      and other.herd == stay.herd
+      and farm.herds.row(stay.herd) is not none
+      and is_open(farm, other)
+    :in_paddock(breach) => has_breach(farm, breach)
+  }
+}
+
+// **A sound plan has no conflict,** so a check that only reports real ones lets it through.
+pub proof fn a_conflict_is_unsound(farm: Farm, conflict: Conflict) {
+  require has_conflict(farm, conflict)
+
+  claim not is_sound(farm)
+
+  if is_sound(farm) and conflict is :in_paddock(breach) {
+    match breach.shortfall {
+      :occupied(_) => {}
+      :rest(after, _) => no_paddock_is_grazed_too_soon(farm, after.stay, breach.visit.stay)
+      :cover(_) => no_paddock_is_overgrazed(farm, breach.visit.stay)
+    }
+  }
+}
+
+// The visits are in order of leaving, none ends before `since`, and none follows itself.
+pub spec fn are_in_order(visits: [Visit], since: Int) -> Bool {
+  (every visit in visits { visit.leave >= since }) and every i in 1..visits.size {
+    visits[i - 1].leave <= visits[i].leave and visits[i - 1].stay != visits[i].stay
   }
 }
 
@@ -168,4 +242,18 @@ pub proof fn same_grass(farm: Farm, id: Text, paddock: Paddock, found: Schedule,
     same_grass(farm, id, paddock, found, day - 1)
     same_demand(farm, id, paddock, found, day - 1)
   }
+}
+
+// What's wrong with a paddock's schedule is wrong with the farm's rows.
+pub proof fn same_breach(farm: Farm, id: Text, paddock: Paddock, found: Schedule, breach: Breach) {
+  require farm.paddocks.row(id) == paddock,
+    is_schedule(farm, id, paddock, found),
+    found.has_breach(breach)
+  claim has_breach(farm, breach)
+
+  prove every j in 0..found.visits.size {
+    every i in 0..j { found.visits[i].leave <= found.visits[j].leave }
+  }
+
+  if breach.shortfall is :cover(_) { same_grass(farm, id, paddock, found, breach.visit.leave) }
 }
