@@ -177,6 +177,22 @@ pub fn Farm.schedule(self, id: Str, paddock: Paddock) -> Schedule {
   }
 }
 
+// Returns the paddock's grass on the morning of `day`.
+pub fn Farm.grass_on(self, id: Str, paddock: Paddock, day: Date) -> Grams {
+  require day >= @today
+  claim if soundness.is_sound(self) and @paddocks.row(id) == paddock {
+    result == soundness.grass_on(self, id, paddock, day.day_number())
+  }
+
+  found = @schedule(id, paddock)
+  proof if soundness.is_sound(self) and @paddocks.row(id) == paddock {
+    soundness.has_no_overlap(self, id, paddock, found)
+    soundness.same_grass(self, id, paddock, found, day.day_number())
+  }
+
+  found.grass_on(day.day_number())
+}
+
 // A herd's stays that aren't over, in order of leaving.
 fn Farm.route(self, herd: Str) -> List<Visit> {
   claim if schedule.are_apart(result) { soundness.herd_is_in_one_place(self, herd) }
@@ -216,10 +232,12 @@ pub fn Farm.first_conflict(self) -> Conflict? {
 
 // Takes the days since the last edit to have gone as planned.
 pub fn Farm.catch_up(edit self, clock: Date) {
+  claim if soundness.is_sound(old self) { soundness.is_caught_up(old self, clock, self) }
+
   if clock <= @today { return }
-  for (id, paddock) in @paddocks.all().to_list() {
-    grass = @schedule(id, paddock).grass_on(clock.day_number())
-    @paddocks.put(id, Paddock { ..paddock, grass })
+  was = copy self
+  for (id, paddock) in was.paddocks.all().to_list() {
+    @paddocks.put(id, Paddock { ..paddock, grass: was.grass_on(id, paddock, clock) })
   }
 
   @today = clock

@@ -32,7 +32,7 @@ data PaddockReply is Json {
 fn reply_for(farm: Farm, id: Str, clock: Date) -> PaddockReply {
   paddock = error.found(farm.paddocks.get(id))
   today = farm.today_at(clock)
-  grass = farm.schedule(id, paddock).grass_on(today.day_number())
+  grass = farm.grass_on(id, paddock, today)
   cover_kg_per_ha = units.per_hectare(grass, paddock.terms.area_ha)
   PaddockReply { id, terms: format.Flat(paddock.terms), today, cover_kg_per_ha }
 }

@@ -2,6 +2,7 @@
 // rows themselves, and calls none of the code that it judges.
 part proofs/soundness
 
+import time { Date }
 import ./farm { Conflict, Farm, Paddock, Stay }
 import ./schedule { Breach, Schedule, Visit, are_apart, demand_on }
 
@@ -201,6 +202,22 @@ pub spec fn are_in_order(visits: [Visit], since: Int) -> Bool {
   }
 }
 
+// `later` is the farm on the day that the clock shows, if the days until then go as planned.
+pub spec fn is_caught_up(farm: Farm, clock: Date, later: Farm) -> Bool {
+  later.today == max(farm.today, clock)
+    and identical(later.herds, farm.herds)
+    and identical(later.stays, farm.stays)
+    and every id: Text { is_carried(farm, id, later.today, later.paddocks.row(id)) }
+}
+
+// `row` is the paddock as it was, but with the grass that's projected for `day`.
+pub spec fn is_carried(farm: Farm, id: Text, day: Date, row: Paddock?) -> Bool {
+  was = farm.paddocks.row(id) else return row is none
+  row is some(paddock)
+    and paddock.terms == was.terms
+    and paddock.grass == grass_on(farm, id, was, day.day_number())
+}
+
 // **No paddock is grazed too soon.** This holds of any two stays, however long ago the first was.
 pub proof fn no_paddock_is_grazed_too_soon(farm: Farm, a_id: Text, b_id: Text) {
   require is_sound(farm), a_id != b_id
@@ -256,4 +273,50 @@ pub proof fn same_breach(farm: Farm, id: Text, paddock: Paddock, found: Schedule
   }
 
   if breach.shortfall is :cover(_) { same_grass(farm, id, paddock, found, breach.visit.leave) }
+}
+
+// A sound farm's schedules have no overlap.
+pub proof fn has_no_overlap(farm: Farm, id: Text, paddock: Paddock, found: Schedule) {
+  require is_sound(farm), farm.paddocks.row(id) == paddock, is_schedule(farm, id, paddock, found)
+  claim are_apart(found.visits)
+
+  prove paddock_is_sound(farm, id)
+  prove every i in 1..found.visits.size { found.visits[i - 1].leave <= found.visits[i].arrive }
+}
+
+// **Waiting makes no new conflict.** Otherwise a plan that nobody had touched could block every
+// edit.
+pub proof fn waiting_breaks_nothing(farm: Farm, clock: Date, later: Farm, conflict: Conflict) {
+  require is_caught_up(farm, clock, later), has_conflict(later, conflict)
+  claim has_conflict(farm, conflict)
+
+  if conflict is :in_paddock(breach) and later.stays.row(breach.visit.stay) is some(stay) {
+    prove is_carried(farm, stay.paddock, later.today, later.paddocks.row(stay.paddock))
+    waiting_keeps_the_projection(farm, clock, later, stay.paddock, stay.leave.day_number())
+  }
+}
+
+// **The grass that's projected for a day is the same however many days are saved before it.**
+pub proof fn waiting_keeps_the_projection(
+  farm: Farm,
+  clock: Date,
+  later: Farm,
+  id: Text,
+  day: Int,
+) {
+  require is_caught_up(farm, clock, later)
+  claim if farm.paddocks.row(id) is some(was)
+      and later.paddocks.row(id) is some(paddock)
+      and day >= later.today.day_number() {
+    grass_on(later, id, paddock, day) == grass_on(farm, id, was, day)
+  }
+
+  decreases day - later.today.day_number()
+
+  prove is_carried(farm, id, later.today, later.paddocks.row(id))
+
+  if day > later.today.day_number() {
+    waiting_keeps_the_projection(farm, clock, later, id, day - 1)
+    prove eaten_on(later, id, day - 1) == eaten_on(farm, id, day - 1)
+  }
 }
