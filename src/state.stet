@@ -18,6 +18,21 @@ fn past_part(row: Stay?, today: Date) -> Stay? {
   if stay.leave <= today { stay } else { Stay { ..stay, leave: today } }
 }
 
+// Each paddock that's in both farms has the grass that `was` projected for the day of `farm`.
+fn has_planned_grass(was: Farm, farm: Farm) -> Bool {
+  if farm.today <= was.today {
+    return farm.paddocks.all_changes(was.paddocks, (_, old_row, new_row) => {
+      old_row is none or new_row is none or old_row?.grass == new_row?.grass
+    })
+  }
+
+  // On a new day, a row that was left alone can be wrong too.
+  was.paddocks.all().to_list().all(((id, old_row)) => {
+    new_row = farm.paddocks.get(id) else return true
+    new_row.grass == was.grass_on(id, old_row, farm.today)
+  })
+}
+
 pub State is saved_state.Stored {
   fn rules(before: State, after: State, edit tx: Tx) {
     // A new table won't compile until it's listed here.
@@ -25,15 +40,17 @@ pub State is saved_state.Stored {
     was = before.farm
 
     // Anyone's edit may bring the grass up to a new day.
-    is_new_day = today > was.today
-    same_paddocks = paddocks.all_changes(was.paddocks, (_, old_row, new_row) => {
-      is_new_day and old_row?.terms == new_row?.terms
-    })
+    grass_as_planned = has_planned_grass(was, after.farm)
+    same_terms =
+      paddocks.all_changes(was.paddocks, (_, old_row, new_row) => old_row?.terms == new_row?.terms)
+    only_manager = access.is_manager(tx.role) or (same_terms and grass_as_planned)
+    tx.guard_rule("only the manager changes a paddock or its limits", only_manager)
 
-    tx.guard_rule(
-      "only the manager changes a paddock or its limits",
-      access.is_manager(tx.role) or same_paddocks,
-    )
+    // The manager's measurement may replace the grass, but not in the same change as one of these.
+    same_grazing = herds.all_changes(was.herds, (_, _, _) => false)
+      and stays.all_changes(was.stays, (_, _, _) => false)
+    same_eaten = grass_as_planned or same_grazing
+    tx.guard_rule("a change to a herd or a stay leaves what has been eaten as it was", same_eaten)
 
     same_past = today >= was.today and stays.all_changes(was.stays, (_, old_row, new_row) => {
       past_part(old_row, today) == past_part(new_row, today)

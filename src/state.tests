@@ -1,5 +1,6 @@
 // These tests break each rule in `State.rules` on purpose. The routes never do, so nothing else
 // would notice if a rule were weakened or removed.
+import ./farm { Herd }
 import ./samples { march, north }
 
 fn stay(arrive: Int, leave: Int, paddock: Str = "north") -> Stay {
@@ -31,6 +32,47 @@ test "only the manager changes a paddock or its limits" {
   }) == is_manager
 
   expect is_allowed(role, farm => farm.catch_up(march(11)))
+}
+
+test "a grazier's first edit of a day can save only the grass that was projected" {
+  extra = each(-1, 1)
+  expect not is_allowed(access.grazier_role, farm => {
+    farm.catch_up(march(11))
+    _ = farm.paddocks.update("south", row => { row.grass += extra })
+  })
+
+  // These leave a paddock's row as it was, or every paddock's.
+  expect not is_allowed(access.grazier_role, farm => {
+    farm.catch_up(march(11))
+    farm.paddocks.put("north", north)
+  })
+
+  expect not is_allowed(access.grazier_role, farm => { farm.today = march(11) })
+}
+
+test "a change to a herd or a stay leaves what has been eaten as it was" {
+  role = each(access.grazier_role, access.manager_role)
+  fewer = Herd { ..samples.cows, size: 1 }
+  expect is_allowed(role, farm => {
+    farm.catch_up(march(11))
+    farm.herds.put("cows", fewer)
+  })
+
+  // In this order, the smaller herd would be the one that ate on the 10th.
+  expect not is_allowed(role, farm => {
+    farm.herds.put("cows", fewer)
+    farm.catch_up(march(11))
+  })
+
+  expect is_allowed(role, farm => {
+    farm.catch_up(march(12))
+    farm.stays.put("b", stay(30, 31))
+  })
+
+  expect not is_allowed(role, farm => {
+    farm.today = march(12)
+    farm.stays.put("b", stay(30, 31))
+  })
 }
 
 test "where a herd was before today never changes" {
