@@ -2,6 +2,7 @@
 import json { Json }
 import time { Date }
 import ./farm { Conflict, Farm, Herd, Paddock, Stay, Terms }
+import ./intent
 import ./schedule { Breach }
 import ./soundness
 import ./units { Area, Cover, HeadCount, Intake, Name, Regrowth, RestDays }
@@ -69,6 +70,13 @@ pub fn apply(edit farm: Farm, change: Edit, clock: Date) {
   claim if succeeds { soundness.is_sound(farm) }
   claim if fails { identical(farm, old farm) }
   claim if fails Unsound { proposed, conflict } { soundness.has_conflict(proposed, conflict) }
+
+  // The plan that's saved, or that's refused for a conflict, is the one that was asked for.
+  spec was_sound = soundness.is_sound(old farm)
+  claim if was_sound and succeeds { intent.is_edited(old farm, change, clock, farm) }
+  claim if was_sound and fails Unsound { proposed, .. } {
+    intent.is_edited(old farm, change, clock, proposed)
+  }
 
   // A refusal for cover can be acted on, since the stay that it names has grazing to give up.
   claim if fails Unsound {

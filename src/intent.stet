@@ -1,0 +1,84 @@
+// What each edit asks for. Only claims use this. It reads the rows themselves, and calls none of
+// the code that it judges.
+import time { Date }
+import ./edits { Edit, PaddockChanges }
+import ./farm { Farm, Herd, Paddock, Stay }
+import ./soundness
+
+// `edited` is the farm on the day that the clock shows, with this edit and no other change. The
+// days before that have gone by the old plan, so no edit has a say in what was eaten on them.
+pub spec fn is_edited(farm: Farm, change: Edit, clock: Date, edited: Farm) -> Bool {
+  edited.today == max(farm.today, clock)
+    and (every id: Text {
+      is_herd(farm.herds.row(id), change, id, edited.herds.row(id))
+    })
+    and (every id: Text {
+      is_stay(farm.stays.row(id), change, id, edited.stays.row(id))
+    })
+    and every id: Text {
+      is_paddock(farm, change, id, edited.today, edited.paddocks.row(id))
+    }
+}
+
+// Each of these three says what the row with this id has to be after the edit.
+spec fn is_herd(old_row: Herd?, change: Edit, id: Text, row: Herd?) -> Bool {
+  match change {
+    :add_herd(target, herd) if target == id => old_row is none and row == herd
+    :change_herd(target, asked) if target == id => old_row is some(was)
+      and row is some(herd)
+      and herd.name == (asked.name else was.name)
+      and herd.size == (asked.size else was.size)
+      and herd.intake_kg_per_head == (asked.intake_kg_per_head else was.intake_kg_per_head)
+    :remove_herd(target) if target == id => row is none
+    else => row == old_row
+  }
+}
+
+spec fn is_stay(old_row: Stay?, change: Edit, id: Text, row: Stay?) -> Bool {
+  match change {
+    :add_stay(target, asked) if target == id => old_row is none
+      and row is some(stay)
+      and stay.herd == asked.herd
+      and stay.paddock == asked.paddock
+      and stay.arrive == asked.arrive
+      and stay.leave == asked.leave
+    :shift_stay(target, asked) if target == id => old_row is some(was)
+      and row is some(stay)
+      and stay.herd == was.herd
+      and stay.paddock == (asked.paddock else was.paddock)
+      and stay.arrive == (asked.arrive else was.arrive)
+      and stay.leave == (asked.leave else was.leave)
+    :cancel_stay(target) if target == id => row is none
+    else => row == old_row
+  }
+}
+
+spec fn is_paddock(farm: Farm, change: Edit, id: Text, today: Date, row: Paddock?) -> Bool {
+  old_row = farm.paddocks.row(id)
+  match change {
+    :add_paddock(target, paddock) if target == id => old_row is none and row == paddock
+    :change_paddock(target, asked) if target == id => old_row is some(was)
+      and row is some(paddock)
+      and is_changed(was, soundness.grass_on(farm, id, was, today.day_number()), asked, paddock)
+    :remove_paddock(target) if target == id => row is none
+    else => soundness.is_carried(farm, id, today, row)
+  }
+}
+
+// `grass` is what the paddock had this morning. Unless it's measured, its cover stays the same, to
+// within a gram of grass that's rounded away.
+pub spec fn is_changed(was: Paddock, grass: Int, asked: PaddockChanges, paddock: Paddock) -> Bool {
+  (terms, old_terms) = (paddock.terms, was.terms)
+  (area, old_area) = (terms.area_ha.units, old_terms.area_ha.units)
+  terms.name == (asked.name else old_terms.name)
+    and terms.area_ha == (asked.area_ha else old_terms.area_ha)
+    and terms.regrowth_kg_per_ha == (asked.regrowth_kg_per_ha else old_terms.regrowth_kg_per_ha)
+    and terms.ceiling_kg_per_ha == (asked.ceiling_kg_per_ha else old_terms.ceiling_kg_per_ha)
+    and terms.min_rest_days == (asked.min_rest_days else old_terms.min_rest_days)
+    and terms.residual_kg_per_ha == (asked.residual_kg_per_ha else old_terms.residual_kg_per_ha)
+    and if asked.cover_kg_per_ha is some(cover) {
+      paddock.grass == area * cover.units
+    } else {
+      paddock.grass * old_area <= grass * area < (paddock.grass + 1) * old_area
+    }
+}
