@@ -1,7 +1,8 @@
 // The edits that can be made to a farm, and why one may be refused.
 import json { Json }
 import time { Date }
-import ./farm { Conflict, Farm, Herd, Paddock, Stay, Terms }
+import server/store
+import ./farm { Conflict, Farm, Herd, Paddock, Stay, StayIndexes, Terms }
 import ./intent
 import ./schedule { Breach }
 import ./soundness
@@ -76,6 +77,17 @@ pub fn apply(edit farm: Farm, change: Edit, clock: Date) {
   claim if was_sound and succeeds { intent.is_edited(old farm, change, clock, farm) }
   claim if was_sound and fails Unsound { proposed, .. } {
     intent.is_edited(old farm, change, clock, proposed)
+  }
+
+  // So an edit is accepted unless it has a reason to be refused, or that plan breaks a limit.
+  spec today = max(old farm.today, clock)
+  claim if fails Unsound { proposed, .. } { not soundness.is_sound(proposed) }
+  claim if was_sound and fails Refusal(refusal) {
+    intent.has_reason(old farm, change, today, refusal)
+  }
+
+  claim if was_sound and not fails Refusal(_) {
+    every refusal: Refusal { not intent.has_reason(old farm, change, today, refusal) }
   }
 
   // A refusal for cover can be acted on, since the stay that it names has grazing to give up.
@@ -161,11 +173,16 @@ fn remove_herd(edit farm: Farm, id: Str) {
 fn add_stay(edit farm: Farm, id: Str, new: NewStay) {
   stay = checked_stay(farm, new)
   if stay.arrive < farm.today { fail Refusal.in_the_past }
-  if farm.stays.all_by(it => it.leave).from(farm.today).count() >= max_stays_ahead {
-    fail Refusal.too_many_stays
-  }
+  if count_stays_ahead(farm.stays, farm.today) >= max_stays_ahead { fail Refusal.too_many_stays }
 
   farm.stays.insert(id, stay)
+}
+
+pub fn count_stays_ahead(
+  stays: store.Table<Text, Stay, store.InMemory, StayIndexes>,
+  today: Date,
+) -> Size {
+  stays.all_by(it => it.leave).from(today).count()
 }
 
 fn shift_stay(edit farm: Farm, id: Str, changes: StayChanges) {

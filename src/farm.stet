@@ -74,10 +74,14 @@ pub fn Farm.paddock(self, id: Str) -> Paddock {
 }
 
 pub fn Farm.has_stays_of(self, herd: Str) -> Bool {
+  claim result == soundness.has_stays_of(self, herd)
+
   @stays.all_by(it => it.herd).under(herd).first() is not none
 }
 
 pub fn Farm.has_stays_in(self, paddock: Str) -> Bool {
+  claim result == soundness.has_stays_in(self, paddock)
+
   @stays.all_by(it => it.paddock).under(paddock).first() is not none
 }
 

@@ -1,7 +1,8 @@
-// What each edit asks for. Only claims use this. It reads the rows themselves, and calls none of
-// the code that it judges.
+// What each edit asks for, and when it may be refused. Only claims use this. It reads the rows
+// themselves. The only code that it shares with the edits is the count of stays ahead, which a
+// proof can't follow.
 import time { Date }
-import ./edits { Edit, PaddockChanges }
+import ./edits { Edit, PaddockChanges, Refusal }
 import ./farm { Farm, Herd, Paddock, Stay }
 import ./soundness
 
@@ -81,4 +82,55 @@ pub spec fn is_changed(was: Paddock, grass: Int, asked: PaddockChanges, paddock:
     } else {
       paddock.grass * old_area <= grass * area < (paddock.grass + 1) * old_area
     }
+}
+
+// Besides a conflict, these are all the reasons to refuse an edit. Several may apply at once.
+pub spec fn has_reason(farm: Farm, change: Edit, today: Date, refusal: Refusal) -> Bool {
+  match change {
+    :add_paddock(_, _) => refusal is :too_many_paddocks and farm.paddocks.size() >= 5_000
+    :change_paddock(id, _) => refusal is :not_found and farm.paddocks.row(id) is none
+    :remove_paddock(id) => match refusal {
+      :not_found => farm.paddocks.row(id) is none
+      :has_stays => soundness.has_stays_in(farm, id)
+      else => false
+    }
+    :add_herd(_, _) => refusal is :too_many_herds and farm.herds.size() >= 5_000
+    :change_herd(id, _) => refusal is :not_found and farm.herds.row(id) is none
+    :remove_herd(id) => match refusal {
+      :not_found => farm.herds.row(id) is none
+      :has_stays => soundness.has_stays_of(farm, id)
+      else => false
+    }
+    :add_stay(_, asked) => match refusal {
+      :unknown_herd => farm.herds.row(asked.herd) is none
+      :unknown_paddock => farm.paddocks.row(asked.paddock) is none
+      :no_days => asked.leave <= asked.arrive
+      :in_the_past => asked.arrive < today
+      :too_many_stays => edits.count_stays_ahead(farm.stays, today) >= 10_000
+      else => false
+    }
+    :shift_stay(id, asked) => {
+      was = farm.stays.row(id) else return refusal is :not_found
+      paddock = asked.paddock else was.paddock
+      (arrive, leave) = (asked.arrive else was.arrive, asked.leave else was.leave)
+      match refusal {
+        :unknown_herd => farm.herds.row(was.herd) is none
+        :unknown_paddock => farm.paddocks.row(paddock) is none
+        :no_days => leave <= arrive
+        :in_the_past => leave < today or arrive < today <= was.arrive
+        :stay_under_way =>
+          was.arrive < today <= was.leave and (arrive != was.arrive or paddock != was.paddock)
+        :stay_over => was.leave < today
+        else => false
+      }
+    }
+    :cancel_stay(id) => {
+      stay = farm.stays.row(id) else return refusal is :not_found
+      match refusal {
+        :stay_under_way => stay.arrive < today <= stay.leave
+        :stay_over => stay.leave < today
+        else => false
+      }
+    }
+  }
 }

@@ -88,6 +88,14 @@ pub spec fn paddock_is_sound(farm: Farm, id: Text) -> Bool {
   }
 }
 
+pub spec fn has_stays_of(farm: Farm, herd: Text) -> Bool {
+  any id: Text { farm.stays.row(id)?.herd == herd }
+}
+
+pub spec fn has_stays_in(farm: Farm, paddock: Text) -> Bool {
+  any id: Text { farm.stays.row(id)?.paddock == paddock }
+}
+
 // The stay's herd eats there today, or on some later day.
 pub spec fn has_grazing_left(farm: Farm, id: Text) -> Bool {
   farm.stays.row(id) is some(stay)
