@@ -226,6 +226,15 @@ pub spec fn is_carried(farm: Farm, id: Text, day: Date, row: Paddock?) -> Bool {
     and paddock.grass == grass_on(farm, id, was, day.day_number())
 }
 
+// Each paddock that's in both farms has the grass that `farm` projects for the day of `later`.
+pub spec fn has_planned_grass(farm: Farm, later: Farm) -> Bool {
+  every id: Text {
+    if farm.paddocks.row(id) is some(was) and later.paddocks.row(id) is some(paddock) {
+      paddock.grass == grass_on(farm, id, was, later.today.day_number())
+    }
+  }
+}
+
 // **No paddock is grazed too soon.** This holds of any two stays, however long ago the first was.
 pub proof fn no_paddock_is_grazed_too_soon(farm: Farm, a_id: Text, b_id: Text) {
   require is_sound(farm), a_id != b_id

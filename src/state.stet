@@ -20,6 +20,8 @@ fn past_part(row: Stay?, today: Date) -> Stay? {
 
 // Each paddock that's in both farms has the grass that `was` projected for the day of `farm`.
 fn has_planned_grass(was: Farm, farm: Farm) -> Bool {
+  claim if soundness.is_sound(was) and soundness.has_planned_grass(was, farm) { result }
+
   if farm.today <= was.today {
     return farm.paddocks.all_changes(was.paddocks, (_, old_row, new_row) => {
       old_row is none or new_row is none or old_row?.grass == new_row?.grass
@@ -69,13 +71,26 @@ pub State is saved_state.Stored {
         was.paddocks,
         (id, _, _) => paddocks.has(id) or not after.farm.has_stays_in(id),
       )
-    tx.guard_rule("every stay has its herd and its paddock", are_linked)
+    kept_links = tx.keeps_rule("every stay has its herd and its paddock", are_linked)
+    proved require kept_links
 
     // Routes refuse a conflict themselves, and name it. This is for one that forgets to.
     is_sound = are_linked and after.farm.first_conflict() is none
     tx.guard_rule("the plan keeps every limit", is_sound)
+
     if not tx.skips_proof {
-      proved require if soundness.is_sound(was) { soundness.is_sound(after.farm) }
+      spec was_sound = soundness.is_sound(was)
+      proved require if was_sound { soundness.is_sound(after.farm) }
+      proved require if was_sound and not access.is_manager(tx.role) {
+        every id: Text { soundness.is_carried(was, id, today, paddocks.row(id)) }
+      }
+
+      proved require if was_sound and not same_grazing {
+        soundness.has_planned_grass(was, after.farm)
+      }
+
+      // So no guard above turns away an edit that a route has accepted.
+      proved require if was_sound { only_manager and same_eaten and is_sound }
     }
   }
 }
