@@ -3,8 +3,9 @@ import json { Json }
 import time { Date }
 import server/http { Response }
 import ./edits { Refusal, Unsound }
-import ./farm { Farm }
+import ./farm { Conflict, Farm }
 import ./schedule { Breach, Visit }
+import ./soundness
 import ./units { Kg, KgPerHectare }
 
 data RefusalReply is Json { error: Text, message: Text }
@@ -53,9 +54,88 @@ fn name_stay(saved: Farm, proposed: Farm, visit: Visit) -> NamedStay {
   }
 }
 
+// The reply names the conflict's stays, and says how far their rows are from the limit.
+spec fn is_true(reply: ConflictReply, saved: Farm, proposed: Farm, conflict: Conflict) -> Bool {
+  match conflict {
+    :double_booked(visit, after) => reply.error == "herd_double_booked"
+      and tells_days(reply, saved, proposed, visit.stay, after.stay)
+    :in_paddock(Breach { visit, shortfall }) => match shortfall {
+      :occupied(after) => reply.error == "paddock_occupied"
+        and tells_days(reply, saved, proposed, visit.stay, after.stay)
+      :rest(after, _) => reply.error == "short_of_rest"
+        and tells_days(reply, saved, proposed, visit.stay, after.stay)
+      :cover(_) =>
+        reply.error == "short_of_cover" and tells_cover(reply, saved, proposed, visit.stay)
+    }
+  }
+}
+
+spec fn tells_days(
+  reply: ConflictReply,
+  saved: Farm,
+  proposed: Farm,
+  id: Text,
+  other_id: Text,
+) -> Bool {
+  stay = proposed.stays.row(id) else return false
+  other = proposed.stays.row(other_id) else return false
+  paddock = proposed.paddocks.row(stay.paddock) else return false
+  days = if reply.error == "short_of_rest" {
+    paddock.terms.min_rest_days - (stay.arrive.day_number() - other.leave.day_number())
+  } else {
+    soundness.shared_days(stay, other)
+  }
+
+  names(reply.stay, saved, proposed, id)
+    and reply.other_stay is some(named)
+    and names(named, saved, proposed, other_id)
+    and days > 0
+    and reply.shortfall.days == days
+}
+
+// The weight is exact, and the cover is the fewest tenths of a kg/ha that would make it up.
+spec fn tells_cover(reply: ConflictReply, saved: Farm, proposed: Farm, id: Text) -> Bool {
+  stay = proposed.stays.row(id) else return false
+  paddock = proposed.paddocks.row(stay.paddock) else return false
+  grams = soundness.cover_lacking(proposed, stay, paddock)
+  area = paddock.terms.area_ha.units
+  names(reply.stay, saved, proposed, id)
+    and grams > 0
+    and reply.shortfall.kg is some(kg)
+    and kg.units == grams
+    and reply.shortfall.kg_per_ha is some(cover)
+    and (cover.units - 1) * area < grams <= cover.units * area
+}
+
+spec fn names(named: NamedStay, saved: Farm, proposed: Farm, id: Text) -> Bool {
+  proposed.stays.row(id) is some(stay)
+    and (if saved.stays.row(id) is none { named.id is none } else { named.id == id })
+    and named.herd == stay.herd
+    and named.paddock == stay.paddock
+    and named.arrive == stay.arrive
+    and named.leave == stay.leave
+    and proposed.herds.row(stay.herd) is some(herd)
+    and named.herd_name == herd.name
+    and proposed.paddocks.row(stay.paddock) is some(paddock)
+    and named.paddock_name == paddock.terms.name
+}
+
 pub fn conflict(saved: Farm, unsound: Unsound) -> Response {
-  proposed = unsound.proposed
-  reply = match unsound.conflict {
+  proved require soundness.has_conflict(unsound.proposed, unsound.conflict)
+  claim result.status == 409
+  claim before http.json(_, body) {
+    json.try_decode<ConflictReply>(body) is some(reply)
+      and is_true(reply, saved, unsound.proposed, unsound.conflict)
+  }
+
+  http.json(409, json.encode(reply_for(saved, unsound.proposed, unsound.conflict)))
+}
+
+fn reply_for(saved: Farm, proposed: Farm, conflict: Conflict) -> ConflictReply {
+  proved require soundness.has_conflict(proposed, conflict)
+  claim is_true(result, saved, proposed, conflict)
+
+  match conflict {
     :double_booked(visit, after) => overlap(
       "herd_double_booked",
       name_stay(saved, proposed, visit),
@@ -70,8 +150,6 @@ pub fn conflict(saved: Farm, unsound: Unsound) -> Response {
       }
     }
   }
-
-  http.json(409, json.encode(reply))
 }
 
 // The shortfall is the number of days that the two have in common.
