@@ -10,6 +10,7 @@ import ./calendar
 import ./edits { PaddockChanges }
 import ./farm { Farm, Paddock, Terms }
 import ./saving { save }
+import ./soundness
 import ./state { database }
 import ./units { Area, Cover, KgPerHectare, Name, Regrowth, RestDays }
 
@@ -30,6 +31,14 @@ data PaddockReply is Json {
 }
 
 fn reply_for(farm: Farm, id: Str, clock: Date) -> PaddockReply {
+  claim if succeeds and soundness.is_sound(farm) {
+    farm.paddocks.row(id) is some(stored)
+      and result.today == max(farm.today, clock)
+      and result.cover_kg_per_ha.units
+        == soundness.grass_on(farm, id, stored, result.today.day_number())
+          / stored.terms.area_ha.units
+  }
+
   paddock = error.found(farm.paddocks.get(id))
   today = farm.today_at(clock)
   grass = farm.grass_on(id, paddock, today)

@@ -193,7 +193,12 @@ pub fn Schedule.outlook(self, first: DayNumber, last: DayNumber) -> List<Outlook
       row.day == first + i
         and row.morning == @projected(row.day)
         and row.evening == @projected(row.day + 1)
+        and (row.visit?.demand else 0) == demand_on(@visits, row.day)
     }
+  }
+
+  claim every row in result {
+    row.visit == @visits.first_where(visit => visit.grazes(row.day))
   }
 
   var days = List<Outlook>(), morning = @grass_on(first)

@@ -266,41 +266,6 @@ pub proof fn no_paddock_is_overgrazed(farm: Farm, id: Text) {
   }
 }
 
-// A paddock's schedule projects the grass that the farm's rows give.
-pub proof fn same_grass(farm: Farm, id: Text, paddock: Paddock, found: Schedule, day: Int) {
-  require is_schedule(farm, id, paddock, found), are_apart(found.visits)
-  claim found.projected(day) == grass_on(farm, id, paddock, day)
-  decreases day - found.today
-
-  if day > found.today {
-    same_grass(farm, id, paddock, found, day - 1)
-    same_demand(farm, id, paddock, found, day - 1)
-  }
-}
-
-// What's wrong with a paddock's schedule is wrong with the farm's rows.
-pub proof fn same_breach(farm: Farm, id: Text, paddock: Paddock, found: Schedule, breach: Breach) {
-  require farm.paddocks.row(id) == paddock,
-    is_schedule(farm, id, paddock, found),
-    found.has_breach(breach)
-  claim has_breach(farm, breach)
-
-  prove every j in 0..found.visits.size {
-    every i in 0..j { found.visits[i].leave <= found.visits[j].leave }
-  }
-
-  if breach.shortfall is :cover(_) { same_grass(farm, id, paddock, found, breach.visit.leave) }
-}
-
-// A sound farm's schedules have no overlap.
-pub proof fn has_no_overlap(farm: Farm, id: Text, paddock: Paddock, found: Schedule) {
-  require is_sound(farm), farm.paddocks.row(id) == paddock, is_schedule(farm, id, paddock, found)
-  claim are_apart(found.visits)
-
-  prove paddock_is_sound(farm, id)
-  prove every i in 1..found.visits.size { found.visits[i - 1].leave <= found.visits[i].arrive }
-}
-
 // **Waiting makes no new conflict.** Otherwise a plan that nobody had touched could block every
 // edit.
 pub proof fn waiting_breaks_nothing(farm: Farm, clock: Date, later: Farm, conflict: Conflict) {
