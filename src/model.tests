@@ -1,41 +1,52 @@
 // Compares the real farm with a slow, plain model, over generated histories. The model lives
 // through each day in turn, looks at every pair of stays, and calls none of the real code.
-import random
+import json
+import random { Rng }
 import ./edits { Edit, HerdChanges, NewStay, PaddockChanges, Refusal, StayChanges, Unsound }
-import ./farm { Conflict, Farm }
+import ./farm { Farm, Herd, Paddock, Stay, Terms }
+import ./refusals
 import ./samples { march }
-import ./schedule { Breach }
-import ./units { KgPerHectare }
+import ./units { Hectares, KgPerHead, KgPerHectare }
 
-const paddock_ids: List<Text> = ["north", "south"]
-const herd_ids: List<Text> = ["cows", "steers"]
-
-// Weights are in kilograms. Each paddock has two hectares, and each animal eats 12 kg a day.
-data Field {
-  grass: Int = 6_000,
-  growth: Int = 100,
-  ceiling: Int = 8_000,
-  rest: Int = 10,
-  residual: Int = 3_000,
+// The area is in hundredths of a hectare, the grass in grams, and the rest in tenths of a kg/ha.
+// No two fields or mobs get the same name, so a message tells which stay it's about.
+pub data Field {
+  name: Text = "North",
+  area: Int = 200,
+  grass: Int = 6_000_000,
+  growth: Int = 500,
+  ceiling: Int = 40_000,
+  residual: Int = 15_000,
+  rest_days: Int = 10,
 }
 
-data Booking { id: Text, herd: Int, field: Int, arrive: Int, leave: Int }
+// The intake is in hundredths of a kilogram.
+pub data Mob { name: Text = "Cows", size: Int = 50, intake: Int = 1_200 }
 
-data Model {
-  today: Int = 10,
-  fields: List<Field> = [Field {}, Field {}],
-  herd_sizes: List<Int> = [50, 50],
-  bookings: List<Booking> = [],
+pub data Booking { herd: Text, field: Text, arrive: Int, leave: Int }
+
+// Days are days of March.
+pub data Model {
+  today: Int,
+  fields: Map<Text, Field> = Map(),
+  mobs: Map<Text, Mob> = Map(),
+  bookings: Map<Text, Booking> = Map(),
 }
 
-fn Model.grass_on(self, at: Int, wanted: Int) -> Int {
-  field = @fields[at]
+fn Field.grams(self, tenths_per_hectare: Int) -> Int {
+  grams_per_hectare = tenths_per_hectare * 100
+  grams_per_hectare * @area / 100
+}
+
+pub fn Model.grass_on(self, id: Str, wanted: Int) -> Int {
+  field = @fields[id]
   var grass = field.grass
   for day in @today..wanted {
-    grass += max(0, min(field.growth, field.ceiling - grass))
-    for booking in @bookings {
-      if booking.field == at and booking.arrive <= day < booking.leave {
-        grass -= @herd_sizes[booking.herd] * 12
+    grass += max(0, min(field.grams(field.growth), field.grams(field.ceiling) - grass))
+    for _, booking in @bookings {
+      if booking.field == id and booking.arrive <= day < booking.leave {
+        mob = @mobs[booking.herd]
+        grass -= mob.size * mob.intake * 1_000 / 100
       }
     }
   }
@@ -43,168 +54,369 @@ fn Model.grass_on(self, at: Int, wanted: Int) -> Int {
   grass
 }
 
-// Returns everything that's wrong with the plan.
-fn Model.problems(self) -> List<Text> {
+pub fn Model.wait(edit self, days: Int) {
+  for id in @fields.keys() { @fields[id].grass = @grass_on(id, @today + days) }
+  @today += days
+}
+
+fn Model.in_words(self, booking: Booking) -> Text {
+  "{@mobs[booking.herd].name} in {@fields[booking.field].name} from {march(booking.arrive)} to {march(booking.leave)}"
+}
+
+fn in_days(count: Int) -> Text {
+  if count == 1 { "1 day" } else { "{count} days" }
+}
+
+// Returns everything that's wrong with the plan, each as `summary` would give its refusal.
+pub fn Model.problems(self) -> List<Text> {
   var found = List<Text>()
-  for booking in @bookings {
+  for id, booking in @bookings {
     field = @fields[booking.field]
-    lacking = field.residual - @grass_on(booking.field, booking.leave)
+    lacking = field.grams(field.residual) - @grass_on(booking.field, booking.leave)
     grazing_days_left = booking.leave - max(booking.arrive, @today)
     if grazing_days_left > 0 and lacking > 0 {
-      found.push("{booking.id} lacks {lacking * 1_000} g")
+      tenths = lacking / field.area + if lacking % field.area > 0 { 1 } else { 0 }
+      kg = "{lacking / 1_000}.{(lacking % 1_000).zero_pad(3)}"
+      cover = "{tenths / 10}.{tenths % 10}"
+      found.push(
+        "short_of_cover \{\"kg\":{kg},\"kg_per_ha\":{cover}} The stay of {@in_words(booking)} would be {cover} kg/ha short of the residual cover."
+      )
     }
 
-    for other in @bookings {
-      if other.id == booking.id { continue }
-      overlaps = other.arrive < booking.leave and booking.arrive < other.leave
-      if overlaps and other.herd == booking.herd { found.push("{booking.id} is during {other.id}") }
-      if other.field != booking.field { continue }
-      if overlaps { found.push("{booking.id} meets {other.id}") }
-      rest = booking.arrive - other.leave
-      if booking.arrive >= @today and 0 <= rest < field.rest {
-        found.push("{booking.id} lacks {field.rest - rest} days after {other.id}")
-      }
+    for other_id, other in @bookings {
+      if other_id != id { found.append(@problems_between(booking, other)) }
     }
   }
 
   found
 }
 
-fn in_words(conflict: Conflict) -> Text {
-  match conflict {
-    :double_booked(visit, after) => "{visit.stay} is during {after.stay}"
-    :in_paddock(Breach { visit, shortfall }) => match shortfall {
-      :occupied(after) => "{visit.stay} meets {after.stay}"
-      :rest(after, days) => "{visit.stay} lacks {days} days after {after.stay}"
-      :cover(grams) => "{visit.stay} lacks {grams} g"
-    }
+fn Model.problems_between(self, booking: Booking, other: Booking) -> List<Text> {
+  var found = List<Text>(), shared = 0
+  for day in booking.arrive..booking.leave {
+    if other.arrive <= day < other.leave { shared += 1 }
   }
+
+  if shared > 0 {
+    overlap = "\{\"days\":{shared}} The stay of {@in_words(booking)} would overlap that of {@in_words(other)} by {in_days(shared)}."
+    if other.herd == booking.herd { found.push("herd_double_booked {overlap}") }
+    if other.field == booking.field { found.push("paddock_occupied {overlap}") }
+  }
+
+  rest = booking.arrive - other.leave
+  lacking = @fields[booking.field].rest_days - rest
+  if other.field == booking.field and booking.arrive >= @today and rest >= 0 and lacking > 0 {
+    found.push(
+      "short_of_rest \{\"days\":{lacking}} The stay of {@in_words(booking)} would be {in_days(lacking)} short of rest after that of {@in_words(other)}."
+    )
+  }
+
+  found
+}
+
+// What a user reads in the refusal of a conflict.
+pub fn summary(body: [u8]) -> Text {
+  reply = json.parse(body)
+  "{reply.at("error").text()} {reply.at("shortfall").json()} {reply.at("message").text()}"
 }
 
 // Where each herd was on each day before today.
-fn Model.history(self) -> List<(Text, Int, Int)> {
-  var days = List<(Text, Int, Int)>()
-  for booking in @bookings {
-    for day in booking.arrive..min(booking.leave, @today) {
-      days.push((booking.id, booking.field, day))
-    }
+fn Model.history(self) -> Set<(Text, Text, Int)> {
+  var days = Set<(Text, Text, Int)>()
+  for id, booking in @bookings {
+    for day in booking.arrive..min(booking.leave, @today) { days.add((id, booking.field, day)) }
   }
 
   days
 }
 
-// Makes an edit of any kind to the model, without checking it, and returns the same for the farm.
-fn Model.propose(edit self, edit rng: random.Rng, new_id: Str) -> Edit {
-  (field, herd) = (rng.below(2), rng.below(2))
-  kind = rng.below(if @bookings.is_empty() { 10 } else { 15 })
-  if kind < 4 {
-    arrive = @today - 1 + rng.below(25)
-    leave = arrive + rng.below(7)
-    @bookings.push(Booking { id: new_id, herd, field, arrive, leave })
-    return :add_stay(new_id, NewStay {
-      herd: herd_ids[herd],
-      paddock: paddock_ids[field],
-      arrive: march(arrive),
-      leave: march(leave),
-    })
+// Whether the edit is for a row that isn't there, touches a stay that's over, rewrites the past, or
+// leaves a stay with no days, no herd or no paddock.
+pub fn Model.forbids(self, proposed: Model, change: Edit) -> Bool {
+  is_out_of_reach = match change {
+    :add_paddock(_, _) | :add_herd(_, _) | :add_stay(_, _) => false
+    :change_paddock(id, _) | :remove_paddock(id) => not @fields.has(id)
+    :change_herd(id, _) | :remove_herd(id) => not @mobs.has(id)
+    :shift_stay(id, _) | :cancel_stay(id) => not @bookings.has(id) or @bookings[id].leave < @today
   }
 
-  if kind == 4 {
-    @herd_sizes[herd] = 1 + rng.below(100)
-    return :change_herd(herd_ids[herd], HerdChanges { size: @herd_sizes[herd] })
-  }
-
-  if kind < 10 {
-    return :change_paddock(paddock_ids[field], @fields[field].propose(edit rng))
-  }
-
-  at = @bookings.size - 1 - rng.below(min(@bookings.size, 5))
-  if kind == 10 { return :cancel_stay(@bookings.remove(at).id) }
-
-  edit booking = @bookings[at]
-  booking.leave += rng.below(7) - 3
-  if kind >= 13 { booking.arrive += rng.below(7) - 3 }
-  if kind == 14 { booking.field = field }
-  :shift_stay(booking.id, StayChanges {
-    paddock: paddock_ids[booking.field],
-    arrive: march(booking.arrive),
-    leave: march(booking.leave),
+  is_out_of_reach or proposed.history() != @history() or proposed.bookings.any((_, booking) => {
+    booking.leave <= booking.arrive
+      or not proposed.mobs.has(booking.herd)
+      or not proposed.fields.has(booking.field)
   })
 }
 
-fn Field.propose(edit self, edit rng: random.Rng) -> PaddockChanges {
-  n = rng.below(16)
-  match rng.below(5) {
+// Makes an edit of any kind to the model, without checking it, and returns the same for the farm.
+pub fn Model.propose(edit self, edit rng: Rng, new_id: Str) -> Edit {
+  field = pick(edit rng, @fields.keys())
+  herd = pick(edit rng, @mobs.keys())
+  stay = pick(edit rng, @bookings.keys().last_items(5))
+  match rng.below(24) {
     0 => {
-      @rest = n
-      PaddockChanges { min_rest_days: n }
+      var added = Field { name: new_id }
+      _ = added.propose(edit rng, new_id)
+      added.grass = added.grams(amount(edit rng, 56_000))
+      @fields[new_id] = added
+      :add_paddock(new_id, added.row())
     }
-    1 => {
-      @residual = n * 300
-      PaddockChanges { residual_kg_per_ha: KgPerHectare(n * 150) }
+    1..=6 => {
+      var changed = @fields.get(field) else Field {}
+      changes = changed.propose(edit rng, new_id)
+      if @fields.has(field) { @fields[field] = changed }
+      :change_paddock(field, changes)
     }
-    2 => {
-      @growth = n * 40
-      PaddockChanges { regrowth_kg_per_ha: KgPerHectare(n * 20) }
+    7 => {
+      _ = @fields.swap_remove(field)
+      :remove_paddock(field)
     }
-    3 => {
-      @ceiling = n * 700
-      PaddockChanges { ceiling_kg_per_ha: KgPerHectare(n * 350) }
+    8 => {
+      var added = Mob { name: new_id }
+      _ = added.propose(edit rng, new_id)
+      @mobs[new_id] = added
+      :add_herd(new_id, added.row())
+    }
+    9..=10 => {
+      var changed = @mobs.get(herd) else Mob {}
+      changes = changed.propose(edit rng, new_id)
+      if @mobs.has(herd) { @mobs[herd] = changed }
+      :change_herd(herd, changes)
+    }
+    11 => {
+      _ = @mobs.swap_remove(herd)
+      :remove_herd(herd)
+    }
+    12..=18 => {
+      arrive = @today - 1 + rng.below(25)
+      leave = arrive + rng.below(7)
+      @bookings[new_id] = Booking { herd, field, arrive, leave }
+      :add_stay(new_id, NewStay {
+        herd,
+        paddock: field,
+        arrive: march(arrive),
+        leave: march(leave),
+      })
+    }
+    19..=22 => {
+      var shifted = @bookings.get(stay) else Booking { herd, field, arrive: @today, leave: @today }
+      changes = shifted.propose(edit rng, field)
+      if @bookings.has(stay) { @bookings[stay] = shifted }
+      :shift_stay(stay, changes)
     }
     else => {
-      @grass = n * 700
-      PaddockChanges { cover_kg_per_ha: KgPerHectare(n * 350) }
+      @bookings.retain((id, _) => id != stay)
+      :cancel_stay(stay)
     }
   }
 }
 
-// Whether the edit rewrites the past, touches a stay that's over, or leaves a stay with no days.
-fn Model.forbids(self, proposed: Model, change: Edit) -> Bool {
-  is_over = change is :shift_stay(id, _)
-    and @bookings.any(booking => booking.id == id and booking.leave < @today)
-  is_over
-    or proposed.history() != @history()
-    or proposed.bookings.any(booking => booking.leave <= booking.arrive)
+// Now and then it's an id that nothing has.
+fn pick(edit rng: Rng, ids: [Text]) -> Text {
+  if ids.is_empty() or rng.below(20) == 0 { "missing" } else { ids[rng.below(ids.size)] }
+}
+
+// Round numbers meet a limit exactly, and others need rounding, so this gives both.
+fn amount(edit rng: Rng, most: Int) -> Int {
+  if rng.below(3) == 0 { rng.below(17) * (most / 16) } else { rng.below(most + 1) }
+}
+
+fn sometimes(edit rng: Rng) -> Bool { rng.below(4) == 0 }
+
+// Each of these three changes any number of its fields.
+fn Field.propose(edit self, edit rng: Rng, name: Str) -> PaddockChanges {
+  var changes = PaddockChanges {}
+  if sometimes(edit rng) {
+    @name = name
+    changes.name = name
+  }
+
+  if sometimes(edit rng) {
+    area = max(1, amount(edit rng, 640))
+    @grass = @grass * area / @area
+    @area = area
+    changes.area_ha = Hectares.units(area)
+  }
+
+  if sometimes(edit rng) {
+    cover = amount(edit rng, 56_000)
+    @grass = @grams(cover)
+    changes.cover_kg_per_ha = KgPerHectare.units(cover)
+  }
+
+  if sometimes(edit rng) {
+    @growth = amount(edit rng, 3_200)
+    changes.regrowth_kg_per_ha = KgPerHectare.units(@growth)
+  }
+
+  if sometimes(edit rng) {
+    @ceiling = amount(edit rng, 56_000)
+    changes.ceiling_kg_per_ha = KgPerHectare.units(@ceiling)
+  }
+
+  if sometimes(edit rng) {
+    @residual = amount(edit rng, 24_000)
+    changes.residual_kg_per_ha = KgPerHectare.units(@residual)
+  }
+
+  if sometimes(edit rng) {
+    @rest_days = rng.below(16)
+    changes.min_rest_days = @rest_days
+  }
+
+  changes
+}
+
+fn Mob.propose(edit self, edit rng: Rng, name: Str) -> HerdChanges {
+  var changes = HerdChanges {}
+  if sometimes(edit rng) {
+    @name = name
+    changes.name = name
+  }
+
+  if rng.below(2) == 0 {
+    @size = 1 + rng.below(100)
+    changes.size = @size
+  }
+
+  if rng.below(2) == 0 {
+    @intake = max(1, amount(edit rng, 2_400))
+    changes.intake_kg_per_head = KgPerHead.units(@intake)
+  }
+
+  changes
+}
+
+fn Booking.propose(edit self, edit rng: Rng, field: Str) -> StayChanges {
+  var changes = StayChanges {}
+  if sometimes(edit rng) {
+    @field = field
+    changes.paddock = field
+  }
+
+  if rng.below(2) == 0 {
+    @arrive += rng.below(7) - 3
+    changes.arrive = march(@arrive)
+  }
+
+  if not sometimes(edit rng) {
+    @leave += rng.below(7) - 3
+    changes.leave = march(@leave)
+  }
+
+  changes
+}
+
+pub fn Field.row(self) -> Paddock {
+  terms = Terms {
+    name: @name,
+    area_ha: Hectares.units(@area),
+    regrowth_kg_per_ha: KgPerHectare.units(@growth),
+    ceiling_kg_per_ha: KgPerHectare.units(@ceiling),
+    min_rest_days: @rest_days,
+    residual_kg_per_ha: KgPerHectare.units(@residual),
+  }
+
+  Paddock { terms, grass: @grass }
+}
+
+pub fn Mob.row(self) -> Herd {
+  Herd { name: @name, size: @size, intake_kg_per_head: KgPerHead.units(@intake) }
 }
 
 fn rows(farm: Farm) -> Text {
   "{farm.today} {farm.paddocks.all().to_list()} {farm.herds.all().to_list()} {farm.stays.all().to_list()}"
 }
 
-test "the farm accepts, refuses and projects just what the model does" (seed: u32) {
-  var rng = random.new(seed), farm = samples.farm(), model = Model {}
-  for step in 0..60 {
-    if rng.below(3) == 0 {
-      later = model.today + 1 + rng.below(4)
-      for at in 0..2 { model.fields[at].grass = model.grass_on(at, later) }
-      model.today = later
-    }
+fn Model.as_farm(self) -> Farm {
+  var farm = Farm { today: march(@today) }
+  for id, field in @fields { farm.paddocks.insert(id, field.row()) }
+  for id, mob in @mobs { farm.herds.insert(id, mob.row()) }
+  for id, booking in @bookings {
+    farm.stays.insert(id, Stay {
+      herd: booking.herd,
+      paddock: booking.field,
+      arrive: march(booking.arrive),
+      leave: march(booking.leave),
+    })
+  }
+
+  farm
+}
+
+// Takes both through one history, and returns each kind of edit and outcome that it came to.
+fn compare(seed: u32) -> Set<(Text, Text)> {
+  var model = Model {
+    today: 10,
+    fields: Map.of_pairs([("north", Field {}), ("south", Field { name: "South" })]),
+    mobs: Map.of_pairs([("cows", Mob {}), ("steers", Mob { name: "Steers" })]),
+  }
+
+  var rng = random.new(seed), farm = model.as_farm(), seen = Set<(Text, Text)>()
+  for step in 0..80 {
+    if rng.below(4) == 0 { model.wait(1 + rng.below(4)) }
 
     var proposed = copy model
-    change = proposed.propose(edit rng, "stay{step}")
+    change = proposed.propose(edit rng, "new{step}")
     before = rows(farm)
     is_forbidden = model.forbids(proposed, change)
-    is_accepted = {
+    outcome: Text = {
       edits.apply(edit farm, change, march(model.today))
-      true
+      "accepted"
     } catch e {
       match e {
-        Refusal(_) => expect is_forbidden
-        Unsound(unsound) =>
-          expect not is_forbidden and proposed.problems().has(in_words(unsound.conflict))
+        Refusal(refusal) => {
+          expect is_forbidden
+          refusal.name
+        }
+        Unsound(unsound) => {
+          told = summary(refusals.conflict(farm, unsound).bytes() else [])
+          expect not is_forbidden and proposed.problems().has(told)
+          told.cut(' ').0
+        }
       }
-
-      false
     }
 
-    expect is_accepted == (not is_forbidden and proposed.problems().is_empty())
-    if is_accepted { model = proposed } else { expect rows(farm) == before }
+    seen.add((kind_of(change), outcome))
+    expect (outcome == "accepted") == (not is_forbidden and proposed.problems().is_empty())
+    if outcome == "accepted" { model = proposed }
+    expect rows(farm) == if outcome == "accepted" { rows(model.as_farm()) } else { before }
 
     first = march(model.today).day_number()
-    for at, id in paddock_ids {
+    for id, _ in model.fields {
       for i, day in farm.schedule(id, farm.paddock(id)).outlook(first, first + 30) {
-        expect day.evening == model.grass_on(at, model.today + i + 1) * 1_000
+        expect day.evening == model.grass_on(id, model.today + i + 1)
       }
     }
+  }
+
+  seen
+}
+
+fn kind_of(change: Edit) -> Text { "{change}".cut('(').0 }
+
+test "the farm accepts, refuses, saves and projects just what the model does" (seed: u32) {
+  _ = compare(seed)
+}
+
+// Without this, a change to `propose` could leave the test above with little to compare.
+test "the model's histories reach each outcome of each edit, short of a full farm" {
+  var seen = Set<(Text, Text)>()
+  for seed in 0..100 { seen.add_all(compare(u32(seed))) }
+
+  conflicts = "herd_double_booked paddock_occupied short_of_rest short_of_cover"
+  outcomes: List<(Text, Text)> = [
+    ("add_paddock", "accepted"),
+    ("change_paddock", "accepted not_found short_of_rest short_of_cover"),
+    ("remove_paddock", "accepted not_found has_stays"),
+    ("add_herd", "accepted"),
+    ("change_herd", "accepted not_found short_of_cover"),
+    ("remove_herd", "accepted not_found has_stays"),
+    ("add_stay", "accepted unknown_herd unknown_paddock no_days in_the_past {conflicts}"),
+    ("shift_stay", "accepted not_found unknown_paddock no_days in_the_past {conflicts}"),
+    ("shift_stay", "stay_under_way stay_over"),
+    ("cancel_stay", "accepted not_found stay_under_way stay_over"),
+  ]
+  for (kind, names) in outcomes {
+    for name in names.words() { expect seen.has((kind, name)) }
   }
 }
