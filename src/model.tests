@@ -33,6 +33,15 @@ pub data Model {
   bookings: Map<Text, Booking> = Map(),
 }
 
+// This is the farm that `scene.set_up_farm` enters.
+pub fn Model.sample(today: Int) -> Model {
+  Model {
+    today,
+    fields: Map.of_pairs([("north", Field {}), ("south", Field { name: "South" })]),
+    mobs: Map.of_pairs([("cows", Mob {}), ("steers", Mob { name: "Steers" })]),
+  }
+}
+
 fn Field.grams(self, tenths_per_hectare: Int) -> Int {
   grams_per_hectare = tenths_per_hectare * 100
   grams_per_hectare * @area / 100
@@ -345,12 +354,7 @@ fn Model.as_farm(self) -> Farm {
 
 // Takes both through one history, and returns each kind of edit and outcome that it came to.
 fn compare(seed: u32) -> Set<(Text, Text)> {
-  var model = Model {
-    today: 10,
-    fields: Map.of_pairs([("north", Field {}), ("south", Field { name: "South" })]),
-    mobs: Map.of_pairs([("cows", Mob {}), ("steers", Mob { name: "Steers" })]),
-  }
-
+  var model = Model.sample(today: 10)
   var rng = random.new(seed), farm = model.as_farm(), seen = Set<(Text, Text)>()
   for step in 0..80 {
     if rng.below(4) == 0 { model.wait(1 + rng.below(4)) }
