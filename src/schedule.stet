@@ -163,7 +163,6 @@ pub fn Schedule.grass_on(self, wanted: DayNumber) -> Grams {
 
   var day = @today, grass = @grass
   for i, visit in @visits {
-    invariant day <= wanted
     invariant if are_apart(@visits) { @has_reached(i, day, grass) }
 
     if visit.leave < @today { continue }

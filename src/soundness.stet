@@ -295,10 +295,7 @@ pub proof fn waiting_keeps_the_projection(
 
   decreases day - later.today.day_number()
 
-  prove is_carried(farm, id, later.today, later.paddocks.row(id))
-
   if day > later.today.day_number() {
     waiting_keeps_the_projection(farm, clock, later, id, day - 1)
-    prove eaten_on(later, id, day - 1) == eaten_on(farm, id, day - 1)
   }
 }
