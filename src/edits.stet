@@ -100,20 +100,32 @@ pub fn apply(edit farm: Farm, change: Edit, clock: Date) {
 
   var draft = copy farm
   draft.catch_up(clock)
-  match change {
-    :add_paddock(id, paddock) => add_paddock(edit draft, id, paddock)
-    :change_paddock(id, changes) => change_paddock(edit draft, id, changes)
-    :remove_paddock(id) => remove_paddock(edit draft, id)
-    :add_herd(id, herd) => add_herd(edit draft, id, herd)
-    :change_herd(id, changes) => change_herd(edit draft, id, changes)
-    :remove_herd(id) => remove_herd(edit draft, id)
-    :add_stay(id, stay) => add_stay(edit draft, id, stay)
-    :shift_stay(id, changes) => shift_stay(edit draft, id, changes)
-    :cancel_stay(id) => cancel_stay(edit draft, id)
-  }
-
+  proof if was_sound { intent.waiting_keeps_the_reasons(farm, clock, draft, change) }
+  make(edit draft, change)
   if draft.first_conflict() is some(conflict) { fail Unsound { proposed: draft, conflict } }
   farm = draft
+}
+
+// Makes the edit on the farm's own day, whether or not it breaks a limit.
+fn make(edit farm: Farm, change: Edit) {
+  claim if fails Refusal(refusal) { intent.has_reason(old farm, change, old farm.today, refusal) }
+  claim if succeeds {
+    every refusal: Refusal {
+      not intent.has_reason(old farm, change, old farm.today, refusal)
+    }
+  }
+
+  match change {
+    :add_paddock(id, paddock) => add_paddock(edit farm, id, paddock)
+    :change_paddock(id, changes) => change_paddock(edit farm, id, changes)
+    :remove_paddock(id) => remove_paddock(edit farm, id)
+    :add_herd(id, herd) => add_herd(edit farm, id, herd)
+    :change_herd(id, changes) => change_herd(edit farm, id, changes)
+    :remove_herd(id) => remove_herd(edit farm, id)
+    :add_stay(id, stay) => add_stay(edit farm, id, stay)
+    :shift_stay(id, changes) => shift_stay(edit farm, id, changes)
+    :cancel_stay(id) => cancel_stay(edit farm, id)
+  }
 }
 
 fn add_paddock(edit farm: Farm, id: Str, paddock: Paddock) {

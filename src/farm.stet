@@ -237,6 +237,7 @@ pub fn Farm.first_conflict(self) -> Conflict? {
 // Takes the days since the last edit to have gone as planned.
 pub fn Farm.catch_up(edit self, clock: Date) {
   claim if soundness.is_sound(old self) { soundness.is_caught_up(old self, clock, self) }
+  claim @paddocks.size() == (old self).paddocks.size()
 
   if clock <= @today { return }
   was = copy self

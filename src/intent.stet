@@ -134,3 +134,15 @@ pub spec fn has_reason(farm: Farm, change: Edit, today: Date, refusal: Refusal) 
     }
   }
 }
+
+pub proof fn waiting_keeps_the_reasons(farm: Farm, clock: Date, later: Farm, change: Edit) {
+  require soundness.is_caught_up(farm, clock, later), later.paddocks.size() == farm.paddocks.size()
+  claim every refusal: Refusal {
+    has_reason(later, change, later.today, refusal)
+      == has_reason(farm, change, later.today, refusal)
+  }
+
+  prove every id: Text {
+    (later.paddocks.row(id) is none) == (farm.paddocks.row(id) is none)
+  }
+}
