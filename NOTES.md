@@ -9,8 +9,9 @@ None.
 3. A paddock holds one herd at a time, and a herd is in one paddock at a time.
 4. A refused edit changes nothing, and names a stay that really falls short, and by how much. A refusal for cover never names a stay that has no grazing left.
 5. Two edits made at once can't both succeed if together they break a limit, and an edit that was accepted isn't lost.
-6. Only the manager changes a paddock or its limits, and nobody sees or changes anything without a token.
+6. Only the manager changes a paddock or its limits, and nobody sees or changes anything without a token. A grazier's edit may only bring the grass up to a new day, as projected.
 7. The past can't be rewritten: no edit changes where a herd was, or what it ate, before today.
+8. An edit that's accepted does what was asked and nothing else, and one that breaks no limit or other rule is accepted.
 
 ## Other rules that a user would notice
 - Each paddock has its own minimum rest and residual cover.

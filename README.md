@@ -55,15 +55,24 @@ A PATCH changes only the fields that it sends. A write that repeats an `idempote
 
 ## What's proved, and what's tested
 
-These are proved, taking the store library's word for how its tables behave:
-- No route can save a plan in which a stay that hasn't begun lacks its rest, a stay with grazing still to come leaves less than the residual cover, or two stays that aren't over share a day and a paddock or a herd.
-- In such a plan, no paddock's grass runs out on any day, and the passing of days can't make a paddock's stays break its limits.
-- The grass in the check and in the projection is what growing and eating one day at a time gives, to the gram.
-- Given a paddock's stays in order, the check objects only if they overlap or break a limit. The stay that it names for rest or cover is short by exactly the amount that it finds.
-- A refusal for cover never names a stay that has no grazing left.
-- An edit that's refused leaves the farm as it was.
+**Proved of every route,** starting from a new farm:
+- No route can save a plan in which a stay that hasn't begun lacks its rest, a stay with grazing still to come leaves less than the residual cover, or two stays that aren't over share a day and a paddock or a herd. Every stay has its herd and its paddock.
 - No route changes where a herd was before the farm's today, and that day never goes back.
+- No change to a herd or a stay alters what has been eaten: each paddock is saved with the grass that the old plan projected for that morning.
+- A grazier's request adds, removes and changes no paddock, except to save that same grass.
 
-These are checked at run time on every change, and tested: only the manager changes what's entered for a paddock, and every stay has its herd and its paddock.
+The store also checks these on every change as the server runs, and it's proved that those checks pass every edit that a route accepts.
 
-The rest is only tested. A plain model checks, over generated histories, that each edit does what was asked, that no fair edit is refused, and that the grass is carried forward rightly as days pass. Other tests cover tokens, the date, the units and words in replies, edits made at the same time, and crashes. test/run.py tries the built server with a large farm, and slow/largest.sh with the largest.
+**Proved of each edit:**
+- An edit that's accepted does what was asked, and changes no other field or row, except to bring the grass up to the new day. A paddock's grass differs from what was projected only if the edit measures or resizes it.
+- An edit is refused just when the plan that it asks for breaks a limit, or when it's for a herd, paddock or stay that isn't there, leaves a stay with no days, changes what's locked, removes a herd or paddock that has stays, or adds to a full farm. The reason that's given is one that applies. Counting the stays that aren't over, for their limit of 10,000, is only tested.
+- An edit that's refused leaves the farm as it was.
+- The JSON that refuses a conflict names stays that really break the limit, and exactly how far: in days of rest, in days of overlap, or in kg and in kg/ha rounded up. A refusal for cover never names a stay that has no grazing left.
+
+**Proved of the grass:**
+- The grass in the check and in the store is what growing and eating one day at a time gives, to the gram. So are a projection's kg grown and eaten, and the covers in a projection and on a paddock, which are rounded down.
+- In a plan that keeps its limits, no paddock's grass runs out on any day. The passing of days makes no new conflict, and changes no later day's projection.
+
+**Where the proofs stop.** They take the store library's word for how its tables behave. It doesn't promise that an index lists a stay only once, so the code checks at run time that none comes twice in a row. They're about calls that return, so they don't rule out a panic or a request that runs out of time, which gets an error. An edit's proofs begin once its route has read the request and the date.
+
+**The rest is only tested.** A plain model goes through generated histories of all nine kinds of edit, with round and uneven numbers. It's compared with the farm's rows, and with the real server over HTTP and across restarts, which covers reading each request, the replies, and the words of a conflict's message. Its farms are small, and its numbers are of everyday size. Other tests cover tokens and roles, time zones, the ends of the ranges, a full farm, lists of stays, edits made at the same time, and crashes. test/run.py tries the built server with a large farm, and slow/largest.sh with the largest.
