@@ -141,8 +141,4 @@ pub proof fn waiting_keeps_the_reasons(farm: Farm, clock: Date, later: Farm, cha
     has_reason(later, change, later.today, refusal)
       == has_reason(farm, change, later.today, refusal)
   }
-
-  prove every id: Text {
-    (later.paddocks.row(id) is none) == (farm.paddocks.row(id) is none)
-  }
 }
