@@ -57,7 +57,7 @@ A PATCH changes only the fields that it sends. A write that repeats an `idempote
 
 **Proved of every route,** starting from a new farm:
 - No route can save a plan in which a stay that hasn't begun lacks its rest, a stay with grazing still to come leaves less than the residual cover, or two stays that aren't over share a day and a paddock or a herd. Every stay has its herd and its paddock.
-- No route changes where a herd was before the farm's today, and that day never goes back.
+- Each edit is saved with its date, which is never earlier than the last edit's. No route changes where a herd was before that date.
 - No change to a herd or a stay alters what has been eaten: each paddock is saved with the grass that the old plan projected for that morning.
 - A grazier's request adds, removes and changes no paddock, except to save that same grass.
 
@@ -71,8 +71,13 @@ The store also checks these on every change as the server runs, and it's proved 
 
 **Proved of the grass:**
 - The grass in the check and in the store is what growing and eating one day at a time gives, to the gram. So are a projection's kg grown and eaten, and the covers in a projection and on a paddock, which are rounded down.
-- In a plan that keeps its limits, no paddock's grass runs out on any day. The passing of days makes no new conflict, and changes no later day's projection.
+- In a plan that keeps its limits, no herd eats grass that isn't there, on any day. The passing of days makes no new conflict, and changes no later day's projection.
 
-**Where the proofs stop.** They take the store library's word for how its tables behave. It doesn't promise that an index lists a stay only once, so the code checks at run time that none comes twice in a row. They're about calls that return, so they don't rule out a panic or a request that runs out of time, which gets an error. An edit's proofs begin once its route has read the request and the date.
+**Where the proofs stop:**
+- They take an edit's date as given. That it's today's date on the farm, and so that yesterday is locked, is only tested.
+- They take the caller's role as given. That a token is needed, and that a grazier's doesn't count as the manager's, is only tested.
+- Reading a request and sending its reply are only tested.
+- They take the store library's word for how its tables behave. It doesn't promise that an index lists a stay only once, so the code checks at run time that none comes twice in a row.
+- They're about calls that return, so they don't rule out a panic or a request that runs out of time, which gets an error.
 
 **The rest is only tested.** A plain model goes through generated histories of all nine kinds of edit, with round and uneven numbers. It's compared with the farm's rows, and with the real server over HTTP and across restarts, which covers reading each request, the replies, and the words of a conflict's message. Its farms are small, and its numbers are of everyday size. Other tests cover tokens and roles, time zones, the ends of the ranges, a full farm, lists of stays, edits made at the same time, and crashes. test/run.py tries the built server with a large farm, and slow/largest.sh with the largest.
