@@ -44,7 +44,7 @@ The last is refused with 409, since 60 head would eat too much:
 | `GET /paddocks/:id/grass` | Either | Optionally `from` (today or later) and `days` (30, or up to 366) |
 | `GET /healthz` | Anyone | |
 
-A PATCH changes only the fields that it sends. A write that repeats an `idempotency-key` header isn't made twice. Besides `short_of_cover`, a plan can be refused as `short_of_rest`, `paddock_occupied` or `herd_double_booked`, which give the shortfall in `days`, and the `other_stay`.
+A PATCH changes only the fields that it sends. A write that repeats an `idempotency-key` header within 24 hours isn't made twice. Besides `short_of_cover`, a plan can be refused as `short_of_rest`, `paddock_occupied` or `herd_double_booked`, which give the shortfall in `days`, and the `other_stay`.
 
 ## Growth, rest and the past
 
