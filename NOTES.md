@@ -1,7 +1,8 @@
 # Notes
 
 ## Open questions about the spec
-None.
+- **Should the manager be able to record grazing that wasn't in the plan?** Here nobody can change the past, so rest is counted from the plan. If cows due out on March 3 stay until the 6th, and nobody extends their stay by the 3rd, a rest of 10 days lets the next herd in on the 13th, after only 7. A paddock that was grazed just before it was entered has the same trouble. The manager can raise its minimum rest for a while. The alternative is an edit, for the manager alone, that corrects when a paddock was last left.
+- **Should the server refuse to trust a clock that jumps?** Here it trusts the clock, except that it never goes back before the last saved edit. So one edit under a clock that's years ahead locks those years, and only a backup undoes that. And a clock that's set back reopens the days since the last edit, so a stay that was over can be canceled. The alternative is to save the date each day, and have the manager confirm a long jump.
 
 ## What must always hold
 1. No herd is planned into a paddock that hasn't had its minimum rest.
