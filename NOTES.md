@@ -1,18 +1,18 @@
 # Notes
 
 ## Open questions about the spec
-- **Should the manager be able to record grazing that wasn't in the plan?** Here nobody can change the past, so rest is counted from the plan. If cows due out on March 3 stay until the 6th, and nobody extends their stay by the 3rd, a rest of 10 days lets the next herd in on the 13th, after only 7. A paddock that was grazed just before it was entered has the same trouble. The manager can raise its minimum rest for a while. The alternative is an edit, for the manager alone, that corrects when a paddock was last left.
-- **Should the server refuse to trust a clock that jumps?** Here it trusts the clock, except that it never goes back before the last saved edit. So one edit under a clock that's years ahead locks those years, and only a backup undoes that. And a clock that's set back reopens the days since the last edit, so a stay that was over can be canceled. The alternative is to save the date each day, and have the manager confirm a long jump.
+None.
 
 ## What must always hold
-1. No herd is planned into a paddock that hasn't had its minimum rest.
+1. No herd is planned into a paddock before it has had its minimum rest, counted from both its previous stay and its `last_left`.
 2. No stay with a day of grazing still to come is planned to leave less than the residual cover, whichever edit took the grass: its own, another herd's or the manager's.
 3. A paddock holds one herd at a time, and a herd is in one paddock at a time.
 4. A refused edit changes nothing, and names a stay that really falls short, and by how much. A refusal for cover never names a stay that has no grazing left.
 5. Two edits made at once can't both succeed if together they break a limit, and an edit that was accepted isn't lost.
 6. Only the manager changes a paddock or its limits, and nobody sees or changes anything without a token. A grazier's edit may only bring the grass up to a new day, as projected.
-7. The past can't be rewritten: no edit changes where a herd was, or what it ate, before today.
+7. The past can't be rewritten: no edit changes where a herd was, or what it ate, before today. No route, old or new, can rewrite the days that have passed since the last edit.
 8. An edit that's accepted does what was asked and nothing else, and one that breaks no limit or other rule is accepted.
+9. Only the manager sets `last_left`, and never to a day after today. Setting it changes no stay and no grass.
 
 ## Other rules that a user would notice
 - Each paddock has its own minimum rest and residual cover.
@@ -20,8 +20,10 @@
 - Herds never share a paddock, even if its minimum rest is 0.
 - A measurement or a larger herd that leaves grazing still to come short is refused like any other edit, until the stay that's named has been shortened or canceled.
 - The manager may do all that a grazier may. There can be several managers, but no name or token can be in both lists.
-- A new paddock counts as rested. Two stays of the same herd need the rest between them too.
-- A new minimum rest applies to stays that begin today or later, counted from the last stay even if that's over. A new residual applies to stays that end tomorrow or later.
+- A new paddock counts as rested, unless it's given a `last_left`. Two stays of the same herd need the rest between them too.
+- A `last_left` of `null` is refused in a POST as well as in a PATCH. Once it's set, it can be changed but not cleared.
+- A stay that begins today is judged by `last_left`, even if its herd has already gone in. So that stay has to be shifted first, or the date sent tomorrow.
+- A new minimum rest applies to stays that begin today or later, counted from `last_left` and from the last stay, even if that's over. A new residual applies to stays that end tomorrow or later.
 - If an edit causes several conflicts, one is named: a herd in two places before anything else, and in a paddock an overlap or a short rest before short cover.
 - A stay that a refused edit would have added is named without an id.
 - Grass that's over the ceiling stays, and grows again once it's been eaten down to it.
