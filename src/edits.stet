@@ -34,6 +34,7 @@ pub data PaddockChanges {
   ceiling_kg_per_ha: Cover? = none,
   min_rest_days: RestDays? = none,
   residual_kg_per_ha: Cover? = none,
+  last_left: Date? = none,
 }
 
 pub PaddockChanges is Json { null_is_none = false }
@@ -58,6 +59,7 @@ pub table Refusal   | status: u16 | message: Str {
   unknown_herd      | 400         | "There's no such herd."
   unknown_paddock   | 400         | "There's no such paddock."
   no_days           | 400         | "A herd has to leave on a later day than it arrives."
+  in_the_future     | 400         | "The day that a paddock was last left can't be after today."
   in_the_past       | 409         | "A herd can't be planned to arrive or leave before today."
   stay_under_way    | 409         | "The stay has begun, so only the day of leaving can change."
   stay_over         | 409         | "The stay is over, so it can't change."
@@ -130,11 +132,13 @@ fn make(edit farm: Farm, change: Edit) {
 
 fn add_paddock(edit farm: Farm, id: Str, paddock: Paddock) {
   if farm.paddocks.size() >= max_paddocks { fail Refusal.too_many_paddocks }
+  check_last_left(paddock.terms.last_left, farm.today)
   farm.paddocks.insert(id, paddock)
 }
 
 fn change_paddock(edit farm: Farm, id: Str, changes: PaddockChanges) {
   paddock = farm.paddocks.get(id) else fail Refusal.not_found
+  check_last_left(changes.last_left, farm.today)
   was = paddock.terms
   terms = Terms {
     name: changes.name else was.name,
@@ -143,6 +147,7 @@ fn change_paddock(edit farm: Farm, id: Str, changes: PaddockChanges) {
     ceiling_kg_per_ha: changes.ceiling_kg_per_ha else was.ceiling_kg_per_ha,
     min_rest_days: changes.min_rest_days else was.min_rest_days,
     residual_kg_per_ha: changes.residual_kg_per_ha else was.residual_kg_per_ha,
+    last_left: changes.last_left else was.last_left,
   }
 
   // A paddock that's resized keeps its cover, and so gains or loses grass along with the land.
@@ -154,6 +159,10 @@ fn change_paddock(edit farm: Farm, id: Str, changes: PaddockChanges) {
   }
 
   farm.paddocks.put(id, Paddock { terms, grass })
+}
+
+fn check_last_left(last_left: Date?, today: Date) {
+  if last_left is some(day) and day > today { fail Refusal.in_the_future }
 }
 
 fn remove_paddock(edit farm: Farm, id: Str) {

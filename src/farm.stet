@@ -8,14 +8,17 @@ import ./soundness
 import ./units { Area, Cover, Grams, HeadCount, Intake, Name, Regrowth, RestDays }
 
 // What the manager has set for a paddock.
-pub data Terms is Json {
+pub data Terms {
   name: Name,
   area_ha: Area,
   regrowth_kg_per_ha: Regrowth,
   ceiling_kg_per_ha: Cover,
   min_rest_days: RestDays,
   residual_kg_per_ha: Cover,
+  last_left: Date? = none,  // when animals last left it, whatever the plan says
 }
+
+pub Terms is Json { writes_null = true }
 
 pub data Paddock { terms: Terms, grass: Grams }
 

@@ -77,6 +77,7 @@ pub spec fn is_changed(was: Paddock, grass: Int, asked: PaddockChanges, paddock:
     and terms.ceiling_kg_per_ha == (asked.ceiling_kg_per_ha else old_terms.ceiling_kg_per_ha)
     and terms.min_rest_days == (asked.min_rest_days else old_terms.min_rest_days)
     and terms.residual_kg_per_ha == (asked.residual_kg_per_ha else old_terms.residual_kg_per_ha)
+    and terms.last_left == (asked.last_left else old_terms.last_left)
     and if asked.cover_kg_per_ha is some(cover) {
       paddock.grass == area * cover.units
     } else {
@@ -87,8 +88,16 @@ pub spec fn is_changed(was: Paddock, grass: Int, asked: PaddockChanges, paddock:
 // Besides a conflict, these are all the reasons to refuse an edit. Several may apply at once.
 pub spec fn has_reason(farm: Farm, change: Edit, today: Date, refusal: Refusal) -> Bool {
   match change {
-    :add_paddock(_, _) => refusal is :too_many_paddocks and farm.paddocks.size() >= 5_000
-    :change_paddock(id, _) => refusal is :not_found and farm.paddocks.row(id) is none
+    :add_paddock(_, asked) => match refusal {
+      :too_many_paddocks => farm.paddocks.size() >= 5_000
+      :in_the_future => asked.terms.last_left is some(day) and day > today
+      else => false
+    }
+    :change_paddock(id, asked) => match refusal {
+      :not_found => farm.paddocks.row(id) is none
+      :in_the_future => asked.last_left is some(day) and day > today
+      else => false
+    }
     :remove_paddock(id) => match refusal {
       :not_found => farm.paddocks.row(id) is none
       :has_stays => soundness.has_stays_in(farm, id)

@@ -19,10 +19,8 @@ fn Client.send(edit self, change: Edit) -> Reply {
   reply = match change {
     :add_paddock(_, paddock) => {
       cover = KgPerHectare.units(paddock.grass / paddock.terms.area_ha.units)
-      manager().post(
-        "/paddocks",
-        json.encode(paddock.terms).replace("\{", "\{\"cover_kg_per_ha\":{cover},"),
-      )
+      terms = json.encode(paddock.terms).replace(`,"last_left":null`, "")
+      manager().post("/paddocks", terms.replace("\{", "\{\"cover_kg_per_ha\":{cover},"))
     }
     :change_paddock(id, changes) => manager().patch("/paddocks/{@id(id)}", json.encode(changes))
     :remove_paddock(id) => manager().delete("/paddocks/{@id(id)}")

@@ -61,7 +61,7 @@ fn show(_: Worker, request: Request, id: Str) -> PaddockReply {
   database.read(request, state => reply_for(state.farm, id, clock))
 }
 
-data NewPaddock is Json {
+data NewPaddock {
   name: Name,
   area_ha: Area,
   cover_kg_per_ha: Cover,
@@ -69,7 +69,10 @@ data NewPaddock is Json {
   ceiling_kg_per_ha: Cover = 4_000,
   min_rest_days: RestDays,
   residual_kg_per_ha: Cover,
+  last_left: Date? = none,
 }
+
+NewPaddock is Json { null_is_none = false }
 
 fn add(caller: Manager, request: Request, new: NewPaddock) -> Response {
   NewPaddock {
@@ -80,6 +83,7 @@ fn add(caller: Manager, request: Request, new: NewPaddock) -> Response {
     ceiling_kg_per_ha,
     min_rest_days,
     residual_kg_per_ha,
+    last_left,
   } = new
 
   terms = Terms {
@@ -89,6 +93,7 @@ fn add(caller: Manager, request: Request, new: NewPaddock) -> Response {
     ceiling_kg_per_ha,
     min_rest_days,
     residual_kg_per_ha,
+    last_left,
   }
 
   paddock = Paddock { terms, grass: units.grams_on(area_ha, cover_kg_per_ha) }

@@ -1,0 +1,89 @@
+// The manager can record the day that animals really left a paddock.
+import json
+import server/scenarios { Reply, day, move_clock, start }
+import ./main
+import ./samples { march }
+import ./scene { grazier, manager, north, plan }
+
+data Grazing { paddock: Text, herd: Text, stay: Text }
+
+// It's March 1, and the cows are in North until the 3rd.
+fn with_grazing(steps: fn(Grazing)) {
+  scenarios.run(main.main, settings: scene.tokens, () => {
+    paddock = manager().post("/paddocks", north).text_at("id")
+    herd = grazier().post("/herds", scene.cows).text_at("id")
+    steps(Grazing { paddock, herd, stay: plan(herd, paddock, 1, 3).text_at("id") })
+  })
+}
+
+fn Grazing.path(self) -> Text { "/paddocks/{@paddock}" }
+
+fn Grazing.set_last_left(self, last_left: Int) -> Reply {
+  manager().patch(@path(), json.object().put("last_left", "{march(last_left)}").finish())
+}
+
+fn add_south(last_left: Int) -> Reply {
+  fields = "\"South\",\"last_left\":\"{march(last_left)}\""
+  manager().post("/paddocks", north.replace(`"North"`, fields))
+}
+
+test "last_left is null until it's given, and changes no stay and no grass" with scenarios {
+  with_grazing(grazing => {
+    move_clock(day * 5)
+    expect grazier().get(grazing.path()).json_at("last_left") == "null"
+    expect grazier().get("/paddocks").json_at("paddocks.0.last_left") == "null"
+    grass = grazier().get("{grazing.path()}/grass").body
+
+    set = grazing.set_last_left(6)
+    expect set.status() == 200 and set.text_at("last_left") == "2027-03-06"
+    expect set.text_at("cover_kg_per_ha") == "2650.0"
+    expect grazier().get(grazing.path()).body == set.body
+    expect grazier().get("/paddocks").text_at("paddocks.0.last_left") == "2027-03-06"
+    expect grazier().get("{grazing.path()}/grass").body == grass
+
+    stay = grazier().get("/stays/{grazing.stay}")
+    expect stay.text_at("arrive") == "2027-03-01" and stay.text_at("leave") == "2027-03-03"
+  })
+}
+
+test "last_left can come with other fields, and is kept when it's left out" with scenarios {
+  with_grazing(grazing => {
+    move_clock(day * 5)
+    both = manager().patch(grazing.path(), `{"last_left":"2027-03-05","cover_kg_per_ha":2000}`)
+    expect both.text_at("last_left") == "2027-03-05" and both.text_at("cover_kg_per_ha") == "2000.0"
+    expect manager().patch(grazing.path(), `{"name":"Top"}`).text_at("last_left") == "2027-03-05"
+
+    south = add_south(last_left: 6)
+    expect south.status() == 201 and south.text_at("last_left") == "2027-03-06"
+  })
+}
+
+test "last_left can't be null, after today or a grazier's" with scenarios {
+  with_grazing(grazing => {
+    move_clock(day * 5)
+    for refused in [grazing.set_last_left(7), add_south(last_left: 7)] {
+      expect refused.status() == 400 and refused.text_at("error") == "in_the_future"
+    }
+
+    for refused in [
+      manager().patch(grazing.path(), `{"last_left":null}`),
+      manager().post("/paddocks", north.replace(`"North"`, `"South","last_left":null`)),
+    ] {
+      expect refused.status() == 400 and refused.text_at("field") == "last_left"
+    }
+
+    expect grazier().patch(grazing.path(), `{"last_left":"2027-03-06"}`).status() == 403
+    expect grazier().get(grazing.path()).json_at("last_left") == "null"
+    expect grazier().get("/paddocks").int_at("paddocks.size") == 1
+  })
+}
+
+test "a last_left can be corrected, and outlasts a restart" with scenarios {
+  with_grazing(grazing => {
+    move_clock(day * 5)
+    expect grazing.set_last_left(6).status() == 200 and grazing.set_last_left(4).status() == 200
+    start([])
+    expect grazier().get(grazing.path()).text_at("last_left") == "2027-03-04"
+    expect plan(grazing.herd, grazing.paddock, 14, 16).status() == 201
+  })
+}
