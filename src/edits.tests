@@ -14,6 +14,7 @@ fn outcome(edit farm: Farm, change: Edit, today: Int = 10) -> Text {
         :in_paddock(Breach { visit, shortfall }) => match shortfall {
           :occupied(after) => "{visit.stay} meets {after.stay}"
           :rest(_, days) => "{visit.stay} lacks {days} days"
+          :rest_since(_, days) => "{visit.stay} lacks {days} days since it was last left"
           :cover(grams) => "{visit.stay} lacks {grams} g"
         }
       }

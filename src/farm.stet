@@ -179,6 +179,7 @@ pub fn Farm.schedule(self, id: Str, paddock: Paddock) -> Schedule {
       ceiling: units.grams_on(terms.area_ha, terms.ceiling_kg_per_ha),
     },
     min_rest: terms.min_rest_days,
+    last_left: terms.last_left.map(day => day.day_number()),
     residual: units.grams_on(terms.area_ha, terms.residual_kg_per_ha),
     visits: @visits(@stays_in(id, since)),
   }

@@ -1,4 +1,5 @@
-// The manager can record the day that animals really left a paddock.
+// The manager can record the day that animals really left a paddock, and its rest is counted from
+// that.
 import json
 import server/scenarios { Reply, day, move_clock, start }
 import ./main
@@ -85,5 +86,75 @@ test "a last_left can be corrected, and outlasts a restart" with scenarios {
     start([])
     expect grazier().get(grazing.path()).text_at("last_left") == "2027-03-04"
     expect plan(grazing.herd, grazing.paddock, 14, 16).status() == 201
+  })
+}
+
+fn expect_short_of_rest(reply: Reply, days: Int) {
+  expect reply.status() == 409 and reply.text_at("error") == "short_of_rest"
+  expect reply.int_at("shortfall.days") == days
+}
+
+fn expect_short_since(reply: Reply, last_left: Int, days: Int) {
+  expect_short_of_rest(reply, days)
+  expect reply.text_at("last_left") == "{march(last_left)}" and not reply.contains("other_stay")
+}
+
+test "a stay needs its rest after last_left" with scenarios {
+  with_grazing(grazing => {
+    move_clock(day * 5)
+    expect grazing.set_last_left(6).status() == 200
+
+    early = plan(grazing.herd, grazing.paddock, 13, 15)
+    expect_short_since(early, last_left: 6, days: 3)
+    expect early.text_at("message")
+      == "The stay of Cows in North from 2027-03-13 to 2027-03-15 would be 3 days short of rest after the paddock was last left on 2027-03-06."
+    expect plan(grazing.herd, grazing.paddock, 16, 18).status() == 201
+  })
+}
+
+test "a last_left or a longer rest is refused if it leaves a planned stay short" with scenarios {
+  with_grazing(grazing => {
+    later = plan(grazing.herd, grazing.paddock, 13, 15).text_at("id")
+    move_clock(day * 5)
+    refused = grazing.set_last_left(6)
+    expect_short_since(refused, last_left: 6, days: 3)
+    expect refused.text_at("stay.id") == later
+    expect grazier().get(grazing.path()).json_at("last_left") == "null"
+
+    shift = `{"arrive":"2027-03-16","leave":"2027-03-18"}`
+    expect grazier().patch("/stays/{later}", shift).status() == 200
+    expect grazing.set_last_left(6).status() == 200
+    longer = manager().patch(grazing.path(), `{"min_rest_days":11}`)
+    expect_short_since(longer, last_left: 6, days: 1)
+  })
+}
+
+test "last_left never shortens a rest, and on a tie the stay is named" with scenarios {
+  with_grazing(grazing => {
+    move_clock(day * 5)
+    for last_left in [3, 1] {
+      expect grazing.set_last_left(last_left).status() == 200
+      early = plan(grazing.herd, grazing.paddock, 12, 14)
+      expect_short_of_rest(early, days: 1)
+      expect early.text_at("other_stay.id") == grazing.stay and not early.contains("last_left")
+    }
+  })
+}
+
+test "a new paddock can be part way through its rest" with scenarios {
+  with_grazing(grazing => {
+    move_clock(day * 5)
+    south = add_south(last_left: 2).text_at("id")
+    expect_short_since(plan(grazing.herd, south, 6, 8), last_left: 2, days: 6)
+    expect plan(grazing.herd, south, 12, 14).status() == 201
+  })
+}
+
+test "a stay that began before today isn't judged by last_left" with scenarios {
+  with_grazing(grazing => {
+    expect_short_since(grazing.set_last_left(1), last_left: 1, days: 10)
+    move_clock(day)
+    expect grazing.set_last_left(2).status() == 200
+    expect grazier().patch("/stays/{grazing.stay}", `{"leave":"2027-03-04"}`).status() == 200
   })
 }

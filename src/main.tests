@@ -57,6 +57,19 @@ test "two stays that each fit can't both be added if one would lack rest" with s
   })
 }
 
+test "a stay and a last_left can't both be saved if the stay would lack rest" with scenarios {
+  with_server(() => {
+    ids = scene.set_up_farm()
+    race(
+      () => plan(ids.cows, ids.north, 10, 11),
+      () => manager().patch("/paddocks/{ids.north}", `{"last_left":"2027-03-01"}`),
+    )
+
+    planned = grazier().get("/stays").int_at("stays.size") == 1
+    expect planned == (grazier().get("/paddocks/{ids.north}").json_at("last_left") == "null")
+  })
+}
+
 test "a larger herd and a higher residual can't both be saved if the grass allows just one"
     with scenarios {
   with_server(() => {
@@ -107,6 +120,7 @@ fn set_up_customer(name: Str) -> Customer {
   _ = grazier().patch("/stays/{stay}", `{"leave":"2027-03-02"}`)
   _ = grazier().patch("/herds/{herd}", `{"size":51}`)
   _ = manager().patch("/paddocks/{paddock}", `{"min_rest_days":11,"ceiling_kg_per_ha":4500}`)
+  _ = manager().patch("/paddocks/{paddock}", `{"last_left":"2027-02-01"}`)
   _ = manager().post("/paddocks", north)
   _ = grazier().post("/herds", scene.cows)
   Customer {

@@ -17,12 +17,14 @@ pub fn refused(refusal: Refusal) -> Response {
   }))
 }
 
-// `stay` is the one that falls short, and `other_stay` is the one that it follows too soon.
+// `stay` is the one that falls short, and `other_stay` is the one that it follows too soon. If
+// the rest is counted from the paddock's `last_left`, the reply has that instead.
 data ConflictReply is Json {
   error: Text,
   message: Text,
   stay: NamedStay,
   other_stay: NamedStay? = none,
+  last_left: Date? = none,
   shortfall: Amount,
 }
 
@@ -64,6 +66,8 @@ spec fn is_true(reply: ConflictReply, saved: Farm, proposed: Farm, conflict: Con
         and tells_days(reply, saved, proposed, visit.stay, after.stay)
       :rest(after, _) => reply.error == "short_of_rest"
         and tells_days(reply, saved, proposed, visit.stay, after.stay)
+      :rest_since(_, _) =>
+        reply.error == "short_of_rest" and tells_last_left(reply, saved, proposed, visit.stay)
       :cover(_) =>
         reply.error == "short_of_cover" and tells_cover(reply, saved, proposed, visit.stay)
     }
@@ -89,6 +93,19 @@ spec fn tells_days(
   names(reply.stay, saved, proposed, id)
     and reply.other_stay is some(named)
     and names(named, saved, proposed, other_id)
+    and reply.last_left is none
+    and days > 0
+    and reply.shortfall.days == days
+}
+
+spec fn tells_last_left(reply: ConflictReply, saved: Farm, proposed: Farm, id: Text) -> Bool {
+  stay = proposed.stays.row(id) else return false
+  paddock = proposed.paddocks.row(stay.paddock) else return false
+  left = paddock.terms.last_left else return false
+  days = paddock.terms.min_rest_days - (stay.arrive.day_number() - left.day_number())
+  names(reply.stay, saved, proposed, id)
+    and reply.other_stay is none
+    and reply.last_left == left
     and days > 0
     and reply.shortfall.days == days
 }
@@ -146,6 +163,7 @@ fn reply_for(saved: Farm, proposed: Farm, conflict: Conflict) -> ConflictReply {
       match shortfall {
         :occupied(after) => overlap("paddock_occupied", stay, name_stay(saved, proposed, after))
         :rest(after, days) => short_of_rest(stay, name_stay(saved, proposed, after), days)
+        :rest_since(day, days) => short_of_rest_since(stay, Date.from_day_number(day), days)
         :cover(grams) => short_of_cover(proposed, stay, grams)
       }
     }
@@ -168,6 +186,11 @@ fn short_of_rest(stay: NamedStay, other: NamedStay, days: Int) -> ConflictReply 
     other_stay: other,
     shortfall: Amount { days },
   }
+}
+
+fn short_of_rest_since(stay: NamedStay, last_left: Date, days: Int) -> ConflictReply {
+  message = "The stay of {stay.in_words()} would be {days.with_noun("day", "days")} short of rest after the paddock was last left on {last_left}."
+  ConflictReply { error: "short_of_rest", message, stay, last_left, shortfall: Amount { days } }
 }
 
 fn short_of_cover(proposed: Farm, stay: NamedStay, grams: Int) -> ConflictReply {

@@ -15,13 +15,19 @@ pub data Schedule {
   grass: Grams,  // this morning
   growth: Growth,
   min_rest: RestDays,
+  last_left: DayNumber? = none,  // as the manager has recorded it
   residual: Grams,
   visits: List<Visit>,  // in order of leaving
 }
 
 // A visit that can't go ahead. `after` is the visit that it follows too soon.
 pub data Breach { visit: Visit, shortfall: Shortfall }
-pub type Shortfall = occupied(after: Visit) | rest(after: Visit, days: Int) | cover(grams: Int)
+
+pub type Shortfall =
+  | occupied(after: Visit)
+  | rest(after: Visit, days: Int)
+  | rest_since(last_left: DayNumber, days: Int)
+  | cover(grams: Int)
 
 pub spec fn Visit.grazes(self, day: Int) -> Bool { @arrive <= day < @leave }
 
@@ -51,6 +57,12 @@ pub spec fn Schedule.keeps_rest(self) -> Bool {
   }
 }
 
+pub spec fn Schedule.keeps_rest_since_left(self) -> Bool {
+  every visit in @visits {
+    if visit.arrive >= @today and @last_left is some(left) { visit.arrive - left >= @min_rest }
+  }
+}
+
 pub spec fn Schedule.keeps_cover(self) -> Bool {
   every visit in @visits {
     if visit.leave > @today { @projected(visit.leave) >= @residual }
@@ -58,7 +70,7 @@ pub spec fn Schedule.keeps_cover(self) -> Bool {
 }
 
 pub spec fn Schedule.is_sound(self) -> Bool {
-  are_apart(@visits) and @keeps_rest() and @keeps_cover()
+  are_apart(@visits) and @keeps_rest() and @keeps_rest_since_left() and @keeps_cover()
 }
 
 // The breach names one of the schedule's visits, and exactly what it lacks.
@@ -70,6 +82,13 @@ pub spec fn Schedule.has_breach(self, breach: Breach) -> Bool {
       and 0 < days <= @min_rest
       and visit.arrive >= @today
       and visit.arrive - earlier.leave + days == @min_rest
+      and if @last_left is some(left) { left <= earlier.leave }
+    :rest_since(left, days) => @last_left == left
+      and days > 0
+      and visit.arrive >= @today
+      and visit.arrive - left + days == @min_rest
+      and (@visits[0] == visit
+        or any i in 1..@visits.size { @visits[i] == visit and @visits[i - 1].leave < left })
     :cover(grams) => are_apart(@visits)
       and grams > 0
       and visit.leave > @today
@@ -106,19 +125,33 @@ pub fn Schedule.first_breach(self) -> Breach? {
 }
 
 fn Schedule.first_too_soon(self) -> Breach? {
-  claim (result is none) == (are_apart(@visits) and @keeps_rest())
+  claim (result is none) == (are_apart(@visits) and @keeps_rest() and @keeps_rest_since_left())
   claim if result is some(breach) { @has_breach(breach) }
 
-  for i in 1..@visits.size {
-    (earlier, visit) = (@visits[i - 1], @visits[i])
-    rest = visit.arrive - earlier.leave
-    if rest < 0 { return Breach { visit, shortfall: :occupied(earlier) } }
-    if rest < @min_rest and visit.arrive >= @today {
-      return Breach { visit, shortfall: :rest(earlier, @min_rest - rest) }
+  for i, visit in @visits {
+    previous = @visits.get(i - 1)
+    if previous is some(earlier) and visit.arrive < earlier.leave {
+      return Breach { visit, shortfall: :occupied(earlier) }
+    }
+
+    if visit.arrive >= @today and @lacking_rest(visit, previous) is some(shortfall) {
+      return Breach { visit, shortfall }
     }
   }
 
   none
+}
+
+// The rest is counted from the later of `last_left` and the previous visit, which wins a tie.
+fn Schedule.lacking_rest(self, visit: Visit, previous: Visit?) -> Shortfall? {
+  if @last_left is some(left) and not (previous is some(other) and other.leave >= left) {
+    days = left + @min_rest - visit.arrive
+    return if days > 0 { :rest_since(left, days) } else { none }
+  }
+
+  earlier = try previous
+  days = earlier.leave + @min_rest - visit.arrive
+  if days > 0 { :rest(earlier, days) } else { none }
 }
 
 fn Schedule.first_overgrazed(self) -> Breach? {

@@ -26,6 +26,24 @@ test "a visit that's over still needs its rest, but a rest that's over isn't jud
   expect shortfall([past, visit(99, 101)]) is none
 }
 
+fn shortfall_if_left(last_left: DayNumber, visits: [Visit]) -> Shortfall? {
+  Schedule { ..with_visits(visits), last_left }.first_breach()?.shortfall
+}
+
+test "a rest is counted from the later of last_left and the previous visit" {
+  (past, next) = (visit(90, 95), visit(104, 105))
+  expect shortfall_if_left(94, [past, next]) == :rest(past, 1)
+  expect shortfall_if_left(95, [past, next]) == :rest(past, 1)
+  expect shortfall_if_left(96, [past, next]) == :rest_since(96, 2)
+  expect shortfall_if_left(96, [next]) == :rest_since(96, 2)
+  expect shortfall_if_left(94, [next]) is none
+}
+
+test "last_left judges a visit that begins today, but not one that began before" {
+  expect shortfall_if_left(100, [visit(100, 102)]) == :rest_since(100, 10)
+  expect shortfall_if_left(100, [visit(99, 102)]) is none
+}
+
 test "a herd may leave exactly the residual, and not a gram less" {
   expect shortfall([visit(100, 101, 310)]) is none
   expect shortfall([visit(100, 101, 311)]) == :cover(1)

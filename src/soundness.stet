@@ -67,6 +67,7 @@ pub spec fn is_schedule(farm: Farm, id: Text, paddock: Paddock, found: Schedule)
     and found.growth.ceiling == area * terms.ceiling_kg_per_ha.units
     and found.residual == area * terms.residual_kg_per_ha.units
     and found.min_rest == terms.min_rest_days
+    and found.last_left == terms.last_left.map(day => day.day_number())
     and are_in_order(found.visits, found.today - found.min_rest)
     and (every visit in found.visits {
       is_visit(farm, visit) and farm.stays.row(visit.stay)?.paddock == id
@@ -155,6 +156,15 @@ spec fn comes_next(farm: Farm, stay: Stay, earlier: Stay) -> Bool {
     }
 }
 
+// No herd leaves the stay's paddock on `day` or later, until the stay begins.
+spec fn is_latest_leaving(farm: Farm, stay: Stay, day: Int) -> Bool {
+  every id: Text {
+    if farm.stays.row(id) is some(other) and other.paddock == stay.paddock {
+      not (day <= other.leave.day_number() <= stay.arrive.day_number())
+    }
+  }
+}
+
 pub spec fn has_breach(farm: Farm, breach: Breach) -> Bool {
   id = breach.visit.stay
   today = farm.today.day_number()
@@ -170,6 +180,13 @@ pub spec fn has_breach(farm: Farm, breach: Breach) -> Bool {
         and stay.arrive.day_number() >= today
         and days > 0
         and days == paddock.terms.min_rest_days - gap(earlier, stay)
+        and if paddock.terms.last_left is some(left) { left <= earlier.leave }
+      :rest_since(day, days) => paddock.terms.last_left is some(left)
+        and left.day_number() == day
+        and is_latest_leaving(farm, stay, day)
+        and stay.arrive.day_number() >= today
+        and days > 0
+        and days == paddock.terms.min_rest_days - (stay.arrive.day_number() - day)
       :cover(grams) =>
         has_grazing_left(farm, id) and grams > 0 and grams == cover_lacking(farm, stay, paddock)
     }
@@ -198,6 +215,7 @@ pub proof fn a_conflict_is_unsound(farm: Farm, conflict: Conflict) {
     match breach.shortfall {
       :occupied(_) => {}
       :rest(after, _) => no_paddock_is_grazed_too_soon(farm, after.stay, breach.visit.stay)
+      :rest_since(_, _) => no_paddock_is_grazed_too_soon_after_last_left(farm, breach.visit.stay)
       :cover(_) => no_paddock_is_overgrazed(farm, breach.visit.stay)
     }
   }
@@ -245,6 +263,17 @@ pub proof fn no_paddock_is_grazed_too_soon(farm: Farm, a_id: Text, b_id: Text) {
     if b.arrive.day_number() >= max(a.arrive.day_number(), farm.today.day_number()) {
       b.arrive.day_number() - a.leave.day_number() >= paddock.terms.min_rest_days
     }
+  }
+}
+
+// **Nor is one grazed too soon after the day that the manager says it was last left.**
+pub proof fn no_paddock_is_grazed_too_soon_after_last_left(farm: Farm, id: Text) {
+  require is_sound(farm)
+  claim if farm.stays.row(id) is some(stay)
+      and stay.arrive >= farm.today
+      and farm.paddocks.row(stay.paddock) is some(paddock)
+      and paddock.terms.last_left is some(left) {
+    stay.arrive.day_number() - left.day_number() >= paddock.terms.min_rest_days
   }
 }
 
