@@ -18,6 +18,7 @@ pub data Field {
   ceiling: Int = 40_000,
   residual: Int = 15_000,
   rest_days: Int = 10,
+  last_left: Int? = none,
 }
 
 // The intake is in hundredths of a kilogram.
@@ -92,12 +93,26 @@ pub fn Model.problems(self) -> List<Text> {
       )
     }
 
+    if @problem_since_left(booking) is some(problem) { found.push(problem) }
     for other_id, other in @bookings {
       if other_id != id { found.append(@problems_between(booking, other)) }
     }
   }
 
   found
+}
+
+// If an earlier booking ends on `last_left` or after it, the rest is counted from that one.
+fn Model.problem_since_left(self, booking: Booking) -> Text? {
+  field = @fields[booking.field]
+  left = try field.last_left
+  lacking = field.rest_days - (booking.arrive - left)
+  is_grazed_since = @bookings.any((_, other) => {
+    other.field == booking.field and left <= other.leave <= booking.arrive
+  })
+
+  if booking.arrive < @today or lacking <= 0 or is_grazed_since { return none }
+  "short_of_rest \{\"days\":{lacking}} The stay of {@in_words(booking)} would be {in_days(lacking)} short of rest after the paddock was last left on {march(left)}."
 }
 
 fn Model.problems_between(self, booking: Booking, other: Booking) -> List<Text> {
@@ -114,7 +129,12 @@ fn Model.problems_between(self, booking: Booking, other: Booking) -> List<Text> 
 
   rest = booking.arrive - other.leave
   lacking = @fields[booking.field].rest_days - rest
-  if other.field == booking.field and booking.arrive >= @today and rest >= 0 and lacking > 0 {
+  is_left_since = @fields[booking.field].last_left is some(left) and left > other.leave
+  if other.field == booking.field
+      and booking.arrive >= @today
+      and rest >= 0
+      and lacking > 0
+      and not is_left_since {
     found.push(
       "short_of_rest \{\"days\":{lacking}} The stay of {@in_words(booking)} would be {in_days(lacking)} short of rest after that of {@in_words(other)}."
     )
@@ -139,14 +159,19 @@ fn Model.history(self) -> Set<(Text, Text, Int)> {
   days
 }
 
-// Whether the edit is for a row that isn't there, touches a stay that's over, rewrites the past, or
-// leaves a stay with no days, no herd or no paddock.
+// Whether the edit is for a row that isn't there, touches a stay that's over, rewrites the past,
+// says that a paddock was left on a day to come, or leaves a stay with no days, no herd or no
+// paddock.
 pub fn Model.forbids(self, proposed: Model, change: Edit) -> Bool {
   is_out_of_reach = match change {
     :add_paddock(_, _) | :add_herd(_, _) | :add_stay(_, _) => false
     :change_paddock(id, _) | :remove_paddock(id) => not @fields.has(id)
     :change_herd(id, _) | :remove_herd(id) => not @mobs.has(id)
     :shift_stay(id, _) | :cancel_stay(id) => not @bookings.has(id) or @bookings[id].leave < @today
+  }
+
+  if proposed.fields.any((_, field) => field.last_left is some(left) and left > @today) {
+    return true
   }
 
   is_out_of_reach or proposed.history() != @history() or proposed.bookings.any((_, booking) => {
@@ -164,14 +189,14 @@ pub fn Model.propose(edit self, edit rng: Rng, new_id: Str) -> Edit {
   match rng.below(24) {
     0 => {
       var added = Field { name: new_id }
-      _ = added.propose(edit rng, new_id)
+      _ = added.propose(edit rng, new_id, @today)
       added.grass = added.grams(amount(edit rng, 56_000))
       @fields[new_id] = added
       :add_paddock(new_id, added.row())
     }
     1..=6 => {
       var changed = @fields.get(field) else Field {}
-      changes = changed.propose(edit rng, new_id)
+      changes = changed.propose(edit rng, new_id, @today)
       if @fields.has(field) { @fields[field] = changed }
       :change_paddock(field, changes)
     }
@@ -232,7 +257,7 @@ fn amount(edit rng: Rng, most: Int) -> Int {
 fn sometimes(edit rng: Rng) -> Bool { rng.below(4) == 0 }
 
 // Each of these three changes any number of its fields.
-fn Field.propose(edit self, edit rng: Rng, name: Str) -> PaddockChanges {
+fn Field.propose(edit self, edit rng: Rng, name: Str, today: Int) -> PaddockChanges {
   var changes = PaddockChanges {}
   if sometimes(edit rng) {
     @name = name
@@ -270,6 +295,12 @@ fn Field.propose(edit self, edit rng: Rng, name: Str) -> PaddockChanges {
   if sometimes(edit rng) {
     @rest_days = rng.below(16)
     changes.min_rest_days = @rest_days
+  }
+
+  if sometimes(edit rng) {
+    left = today + 1 - rng.below(10)
+    @last_left = left
+    changes.last_left = march(left)
   }
 
   changes
@@ -323,6 +354,7 @@ pub fn Field.row(self) -> Paddock {
     ceiling_kg_per_ha: KgPerHectare.units(@ceiling),
     min_rest_days: @rest_days,
     residual_kg_per_ha: KgPerHectare.units(@residual),
+    last_left: @last_left.map(day => march(day)),
   }
 
   Paddock { terms, grass: @grass }
@@ -375,7 +407,7 @@ fn compare(seed: u32) -> Set<(Text, Text)> {
         Unsound(unsound) => {
           told = summary(refusals.conflict(farm, unsound).bytes() else [])
           expect not is_forbidden and proposed.problems().has(told)
-          told.cut(' ').0
+          if told.contains("last left") { "short_since_left" } else { told.cut(' ').0 }
         }
       }
     }
@@ -407,10 +439,11 @@ test "the model's histories reach each outcome of each edit, short of a full far
   var seen = Set<(Text, Text)>()
   for seed in 0..100 { seen.add_all(compare(u32(seed))) }
 
-  conflicts = "herd_double_booked paddock_occupied short_of_rest short_of_cover"
+  conflicts = "herd_double_booked paddock_occupied short_of_rest short_since_left short_of_cover"
   outcomes: List<(Text, Text)> = [
-    ("add_paddock", "accepted"),
+    ("add_paddock", "accepted in_the_future"),
     ("change_paddock", "accepted not_found short_of_rest short_of_cover"),
+    ("change_paddock", "in_the_future short_since_left"),
     ("remove_paddock", "accepted not_found has_stays"),
     ("add_herd", "accepted"),
     ("change_herd", "accepted not_found short_of_cover"),
