@@ -3,6 +3,7 @@ import time { Date }
 import server/saved_state { Tx }
 import server/store
 import ./access
+import ./calendar
 import ./farm { Farm, Stay }
 import ./soundness
 
@@ -53,6 +54,14 @@ pub State is saved_state.Stored {
       and stays.all_changes(was.stays, (_, _, _) => false)
     same_eaten = grass_as_planned or same_grazing
     tx.guard_rule("a change to a herd or a stay leaves what has been eaten as it was", same_eaten)
+
+    // The other rules take `today` as given, so an edit with an old date could rewrite the days
+    // since then. A refusal changes nothing, and needs no date.
+    is_unchanged =
+      today == was.today and same_grazing and paddocks.all_changes(was.paddocks, (_, _, _) => false)
+    is_dated = is_unchanged or today == max(was.today, calendar.date_at(tx.now))
+    kept_date = tx.keeps_rule("an edit is dated by the clock", is_dated)
+    proved require kept_date
 
     same_past = today >= was.today and stays.all_changes(was.stays, (_, old_row, new_row) => {
       past_part(old_row, today) == past_part(new_row, today)

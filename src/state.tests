@@ -1,5 +1,8 @@
 // These tests break each rule in `State.rules` on purpose. The routes never do, so nothing else
 // would notice if a rule were weakened or removed.
+import settings
+import zone { Zone }
+import ./edits
 import ./farm { Herd }
 import ./samples { march, north }
 
@@ -7,14 +10,29 @@ fn stay(arrive: Int, leave: Int, paddock: Str = "north") -> Stay {
   Stay { herd: "cows", paddock, arrive: march(arrive), leave: march(leave) }
 }
 
-// It's March 10, and the cows are in the north paddock from the 8th to the 12th.
+fn broken_rule(
+  was: Farm,
+  farm: Farm,
+  now: Moment,
+  role: Int = access.manager_role,
+  time_zone: Zone = Zone.new_utc(),
+) -> Text? {
+  var tx = saved_state.fake_tx("ann", now, role)
+  with settings.Given = settings.give(time_zone) {
+    saved_state.run_rules(State { farm: copy was }, State { farm: copy farm }, edit tx)
+  }
+
+  tx.broken_rule.map(broken => "{broken}")
+}
+
+// It's March 10, and the cows are in the north paddock from the 8th to the 12th. The clock shows
+// whichever date the edit saves.
 fn is_allowed(role: Int = access.manager_role, make_edit: fn(edit Farm)) -> Bool {
-  var before = State { farm: samples.farm() }
-  before.farm.stays.insert("a", stay(8, 12))
-  var after = copy before, tx = saved_state.fake_tx("ann", Moment.epoch(), role)
-  make_edit(edit after.farm)
-  saved_state.run_rules(before, after, edit tx)
-  tx.broken_rule is none
+  var was = samples.farm()
+  was.stays.insert("a", stay(8, 12))
+  var farm = copy was
+  make_edit(edit farm)
+  broken_rule(was, farm, farm.today.start_of_day(), role) is none
 }
 
 test "only the manager changes a paddock or its limits" {
@@ -101,4 +119,53 @@ test "the plan keeps every limit" {
   expect not is_allowed(farm => farm.stays.put("b", stay(21, 22)))
   expect not is_allowed(farm => farm.stays.put("b", stay(22, 29)))
   expect not is_allowed(farm => farm.stays.put("b", stay(11, 12, "south")))
+}
+
+const misdated = "an edit is dated by the clock"
+
+// Nothing has been saved since March 1.
+fn idle_farm() -> Farm {
+  var farm = Farm { ..samples.farm(), today: march(1) }
+  farm.stays.insert("a", stay(1, 3))
+  farm.stays.insert("b", Stay { ..stay(2, 4, "south"), herd: "steers" })
+  farm
+}
+
+test "a route that uses the saved date can't rewrite the days since then" {
+  was = idle_farm()
+  var farm = copy was
+  change: edits.Edit = each(
+    :cancel_stay("b"),
+    :change_herd("cows", edits.HerdChanges { size: 1 }),
+    :change_paddock("north", edits.PaddockChanges { regrowth_kg_per_ha: 60 }),
+  )
+
+  edits.apply(edit farm, change, farm.today)
+  expect broken_rule(was, farm, march(1).start_of_day()) is none
+  expect broken_rule(was, farm, march(each(2, 10)).start_of_day()) == misdated
+}
+
+test "an edit's date is the one in the farm's own time zone, and never goes back" {
+  was = idle_farm()
+  date = each(1..=4)
+  var farm = copy was
+  farm.catch_up(march(date))
+  farm.herds.put("goats", samples.cows)
+
+  midnight = march(3).start_of_day()
+  for (name, now, today) in [
+    ("UTC0", midnight, 3),
+    ("UTC0", midnight - 1ms, 2),
+    ("WEST12", midnight, 2),
+    ("EAST-12", midnight + 12h, 4),
+    ("UTC0", midnight - 240h, 1),
+  ] {
+    time_zone = zone.parse_posix(name) else panic("that's a zone")
+    expect broken_rule(was, farm, now, time_zone: time_zone)
+      == if date == today { none } else { misdated }
+  }
+}
+
+test "a refusal on a later day breaks no rule" {
+  expect broken_rule(idle_farm(), idle_farm(), march(10).start_of_day()) is none
 }

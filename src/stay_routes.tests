@@ -85,6 +85,17 @@ test "any grazier shifts or cancels a stay, until it's locked" with scenarios {
   })
 }
 
+test "a stay is locked once it's over, though nothing has been saved since it was planned"
+    with scenarios {
+  with_farm(ids => {
+    expect plan(ids.cows, ids.north, 1, 3).status() == 201
+    path = "/stays/{plan(ids.steers, ids.south, 2, 4).text_at("id")}"
+    scenarios.move_clock(scenarios.day * 9)
+    refused = grazier().delete(path)
+    expect refused.status() == 409 and refused.text_at("error") == "stay_over"
+  })
+}
+
 test "stays are listed by herd, paddock and date, a page at a time" with scenarios {
   with_farm(ids => {
     third = plan(ids.steers, ids.north, 20, 21).text_at("id")
