@@ -70,6 +70,14 @@ pub State is saved_state.Stored {
     kept_past = tx.keeps_rule("where a herd was before today never changes", same_past)
     proved require kept_past
 
+    left_by_today = paddocks.all_changes(was.paddocks, (_, old_row, new_row) => {
+      left = new_row?.terms.last_left else return true
+      left <= today or old_row?.terms.last_left == left
+    })
+
+    kept_last_left = tx.keeps_rule("last_left is never set to a day after today", left_by_today)
+    proved require kept_last_left
+
     are_linked = stays.all_new_values(was.stays, stay => stay.herd, id => herds.has(id))
       and stays.all_new_values(was.stays, stay => stay.paddock, id => paddocks.has(id))
       and herds.all_changes(

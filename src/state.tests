@@ -52,6 +52,20 @@ test "only the manager changes a paddock or its limits" {
   expect is_allowed(role, farm => farm.catch_up(march(11)))
 }
 
+fn set_last_left(edit farm: Farm, paddock: Str, day: Int) {
+  _ = farm.paddocks.update(paddock, row => { row.terms.last_left = march(day) })
+}
+
+test "only the manager sets last_left, and never to a day after today" {
+  expect is_allowed(farm => set_last_left(edit farm, "north", 10))
+  expect not is_allowed(access.grazier_role, farm => set_last_left(edit farm, "north", 10))
+  expect not is_allowed(farm => set_last_left(edit farm, "north", 11))
+  expect not is_allowed(farm => {
+    farm.paddocks.put("east", north)
+    set_last_left(edit farm, "east", 11)
+  })
+}
+
 test "a grazier's first edit of a day can save only the grass that was projected" {
   extra = each(-1, 1)
   expect not is_allowed(access.grazier_role, farm => {
@@ -119,6 +133,12 @@ test "the plan keeps every limit" {
   expect not is_allowed(farm => farm.stays.put("b", stay(21, 22)))
   expect not is_allowed(farm => farm.stays.put("b", stay(22, 29)))
   expect not is_allowed(farm => farm.stays.put("b", stay(11, 12, "south")))
+
+  last_left = each(2, 3)
+  expect is_allowed(farm => {
+    farm.stays.put("b", stay(12, 13, "south"))
+    set_last_left(edit farm, "south", last_left)
+  }) == (last_left == 2)
 }
 
 const misdated = "an edit is dated by the clock"
