@@ -15,7 +15,7 @@ from datetime import date, timedelta
 
 MANAGER, GRAZIER = "manager-token-for-tests", "grazier-token-for-tests"
 PADDOCK = dict(name="草" * 100, area_ha=2, cover_kg_per_ha=3000, regrowth_kg_per_ha=400,
-               min_rest_days=0, residual_kg_per_ha=1500)
+               min_rest_days=0, residual_kg_per_ha=1500, last_left="2020-01-01")
 HERD = dict(name="牛" * 100, size=50, intake_kg_per_head=12)
 slowest = {}
 
@@ -71,13 +71,16 @@ def fill(paddock_count, herd_count, stay_count):
 
 def try_each_route(last):
     herd, paddock = last["herd"], last["paddock"]
-    expect(200, "GET", "/paddocks")
+    today = expect(200, "GET", "/paddocks")["paddocks"][0]["today"]
     expect(200, "GET", "/herds")
     grass = expect(200, "GET", "/paddocks/{id}/grass?from={day}&days=366", id=paddock, day=last["arrive"])
     assert len(grass["days"]) == 366 and grass["days"][0]["stay"] == last["id"]
     assert expect(409, "PATCH", "/herds/{id}", dict(size=1000), id=herd)["error"] == "short_of_cover"
     expect(200, "PATCH", "/herds/{id}", dict(size=51), id=herd)
     expect(200, "PATCH", "/paddocks/{id}", dict(residual_kg_per_ha=1600), MANAGER, id=paddock)
+    longest_rest = dict(last_left=today, min_rest_days=3650)
+    assert expect(409, "PATCH", "/paddocks/{id}", longest_rest, MANAGER, id=paddock)["last_left"] == today
+    expect(200, "PATCH", "/paddocks/{id}", dict(last_left=today), MANAGER, id=paddock)
     expect(200, "PATCH", "/stays/{id}", dict(leave="9999-12-31"), id=last["id"])
     expect(409, "DELETE", "/herds/{id}", id=herd)
     expect(409, "DELETE", "/paddocks/{id}", token=MANAGER, id=paddock)
