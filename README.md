@@ -53,6 +53,28 @@ A PATCH changes only the fields that it sends. A write that repeats an `idempote
 - **A stay that ends today has done its grazing, and isn't judged for cover.** So a stay under way can always be ended today, and is then in the way of no measurement or other edit. It's judged again if it's extended.
 - **Days before today are locked.** A stay can be shifted or canceled through the day that it begins. After that only its day of leaving can change, to today or later, and once that day has passed nothing can. A change to a herd or a paddock applies from this morning.
 
+## The clock, and backups
+
+The service trusts the machine's clock and `TZ`, except that its today is never earlier than the date of the last saved edit.
+
+- **A clock that's ahead** shows a later today, with the stays until then as over and their grass as eaten. If no edit is saved meanwhile, putting the clock right undoes that. But one saved edit locks every day before its date, and today stays at that date until the clock reaches it. The only cure is to restore a backup from before that edit.
+- **A clock that's set back** takes today back with it, as far as the date of the last saved edit. That reopens the days since then, so a stay that was shown as over can be shifted or canceled. Putting the clock right locks them again, with whatever was changed. The only cure for such a change is a backup from before it.
+
+In these steps, `data` is the `DATA` folder. Give each backup a new name, and keep the older ones, since the newest may have been made after the clock went wrong.
+
+**To make a backup,** stop the service with SIGTERM, and wait for it to exit. Then run this, start the service again, and copy the file to another machine:
+
+    (umask 077 && tar -czf backup.tar.gz -C data .)
+
+**To restore one,** stop the service in the same way, and put the clock and `TZ` right. Then run this, and start the service again:
+
+    mkdir -m 700 data.restored &&
+      tar -xzf backup.tar.gz -C data.restored &&
+      mv data "$(mktemp -d data.replaced.XXXXXX)" &&
+      mv data.restored data
+
+Every edit since the backup is lost, and has to be entered again. The data that was replaced is kept in `data.replaced.*` until you remove it. Tokens are settings, so they aren't in a backup.
+
 ## What's proved, and what's tested
 
 **Proved of every route,** starting from a new farm:

@@ -1,0 +1,81 @@
+#!/usr/bin/env python3
+"""Makes a backup of the built server and restores it, by running the commands in README.md.
+
+Usage: PROGRAM=path PORT=number backup.py, in an empty folder.
+A script can't set the clock, so a time zone puts it a day ahead. src/clock.tests tries a year.
+"""
+import json
+import os
+import re
+import subprocess
+from contextlib import contextmanager
+from datetime import datetime, timedelta, timezone
+from http.client import HTTPConnection
+from pathlib import Path
+
+README = (Path(__file__).resolve().parent.parent / "README.md").read_text()
+TOKEN = "manager-token-for-tests"
+RIGHT, AHEAD = "WEST12", "EAST-12"
+NORTH = dict(name="North", area_ha=2, cover_kg_per_ha=3000, regrowth_kg_per_ha=50,
+             min_rest_days=10, residual_kg_per_ha=1500)
+COWS = dict(name="Cows", size=50, intake_kg_per_head=12)
+
+
+def follow(step):
+    """Runs the block of commands that comes after the paragraph that begins with these words."""
+    commands = re.search(rf"^\*\*{step},\*\* .*\n\n((?:    .*\n)+)", README, re.MULTILINE).group(1)
+    subprocess.run(["sh", "-ec", commands], check=True)
+
+
+@contextmanager
+def service(zone):
+    settings = dict(os.environ, DATA="data", TZ=zone, MANAGER_TOKENS=f"mia:{TOKEN}")
+    with open("server.log", "a") as log:
+        server = subprocess.Popen([os.environ["PROGRAM"]], env=settings, stdout=subprocess.PIPE, stderr=log)
+    try:
+        assert server.stdout.readline().startswith(b"ready"), "the server didn't start"
+        yield
+        server.terminate()
+        assert server.wait(20) == 0, "the server didn't stop cleanly"
+    finally:
+        server.kill()
+
+
+def send(method, path, body=None):
+    connection = HTTPConnection("127.0.0.1", int(os.environ["PORT"]), timeout=60)
+    headers = {"authorization": f"Bearer {TOKEN}", "content-type": "application/json"}
+    connection.request(method, path, body and json.dumps(body), headers)
+    response = connection.getresponse()
+    reply = json.loads(response.read())
+    connection.close()
+    assert response.status in (200, 201), (method, path, response.status, reply)
+    return reply
+
+
+def right_date():
+    return datetime.now(timezone(timedelta(hours=-12))).date().isoformat()
+
+
+def main():
+    began = right_date()
+    with service(RIGHT):
+        north = "/paddocks/" + send("POST", "/paddocks", dict(NORTH, last_left=began))["id"]
+        cows = "/herds/" + send("POST", "/herds", COWS)["id"]
+    follow("To make a backup")
+
+    with service(AHEAD):
+        send("PATCH", cows, dict(size=40))
+    with service(RIGHT):
+        assert send("GET", north)["today"] > began, "the edit didn't lock the day"
+    follow("To restore one")
+
+    with service(RIGHT):
+        restored = send("GET", north)
+        assert began <= restored["today"] <= right_date(), restored  # Midnight may have passed.
+        assert restored["last_left"] == began and send("GET", cows)["size"] == 50
+        send("PATCH", cows, dict(size=45))
+    with service(RIGHT):
+        assert send("GET", cows)["size"] == 45
+
+
+main()
