@@ -245,7 +245,14 @@ pub fn Farm.catch_up(edit self, clock: Date) {
 
   if clock <= @today { return }
   was = copy self
-  for (id, paddock) in was.paddocks.all().to_list() {
+  rows = was.paddocks.all().to_list()
+  for done, (id, paddock) in rows {
+    invariant if soundness.is_sound(was) {
+      every i in 0..done {
+        soundness.is_carried(was, rows[i].0, clock, @paddocks.row(rows[i].0))
+      }
+    }
+
     @paddocks.put(id, Paddock { ..paddock, grass: was.grass_on(id, paddock, clock) })
   }
 

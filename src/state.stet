@@ -75,8 +75,7 @@ pub State is saved_state.Stored {
       left <= today or old_row?.terms.last_left == left
     })
 
-    kept_last_left = tx.keeps_rule("last_left is never set to a day after today", left_by_today)
-    proved require kept_last_left
+    tx.guard_rule("last_left is never set to a day after today", left_by_today)
 
     are_linked = stays.all_new_values(was.stays, stay => stay.herd, id => herds.has(id))
       and stays.all_new_values(was.stays, stay => stay.paddock, id => paddocks.has(id))
@@ -107,7 +106,7 @@ pub State is saved_state.Stored {
       }
 
       // So no guard above turns away an edit that a route has accepted.
-      proved require if was_sound { only_manager and same_eaten and is_sound }
+      proved require if was_sound { only_manager and same_eaten and left_by_today and is_sound }
     }
   }
 }
