@@ -30,7 +30,6 @@ None.
 - A paddock that's resized keeps its cover in kg/ha, rounded down to the gram of grass.
 - Covers are shown rounded down to 0.1 kg/ha, and shortfalls rounded up. Past days' grass isn't kept, but past stays are.
 - Days that have passed are taken to have gone as planned. The manager corrects the grass by sending a measured cover.
-- Once an edit has been saved on some date, the farm's today is never earlier, even if the clock or TZ is set back. So an edit under a clock that's far ahead locks the days in between, and only a backup undoes that.
 - Stays are listed in order of leaving. One whose day of leaving changes between two pages of a list can be on both, or on neither.
 - A herd or a paddock can't be removed while it has any stay, even a past one. Names needn't be unique.
 - A name has 1 to 100 characters, an area is 0.01 to 100,000 ha, a cover is at most 100,000 kg/ha, and regrowth at most 1,000 kg/ha a day. A rest is at most 3,650 days. A herd has 1 to 1,000,000 head, and each eats 0.01 to 1,000 kg a day. Areas and intakes have two decimal places, and kg/ha has one.

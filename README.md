@@ -34,7 +34,7 @@ The last is refused with 409, since 60 head would eat too much:
 
 | Route | Who | Takes |
 |-|-|-|
-| `POST /paddocks`, `PATCH /paddocks/:id` | The manager | `name`, `area_ha`, `cover_kg_per_ha` (this morning), `regrowth_kg_per_ha` (a day), `min_rest_days`, `residual_kg_per_ha`, and optionally `ceiling_kg_per_ha` |
+| `POST /paddocks`, `PATCH /paddocks/:id` | The manager | `name`, `area_ha`, `cover_kg_per_ha` (this morning), `regrowth_kg_per_ha` (a day), `min_rest_days`, `residual_kg_per_ha`, and optionally `ceiling_kg_per_ha` and `last_left` |
 | `DELETE /paddocks/:id` | The manager | |
 | `POST /herds`, `PATCH /herds/:id` | Either | `name`, `size`, `intake_kg_per_head` (a day) |
 | `POST /stays`, `PATCH /stays/:id` | Either | `herd` (POST only), `paddock`, `arrive`, `leave` |
@@ -44,12 +44,13 @@ The last is refused with 409, since 60 head would eat too much:
 | `GET /paddocks/:id/grass` | Either | Optionally `from` (today or later) and `days` (30, or up to 366) |
 | `GET /healthz` | Anyone | |
 
-A PATCH changes only the fields that it sends. A write that repeats an `idempotency-key` header within 24 hours isn't made twice. Besides `short_of_cover`, a plan can be refused as `short_of_rest`, `paddock_occupied` or `herd_double_booked`, which give the shortfall in `days`, and the `other_stay`.
+A PATCH changes only the fields that it sends. A write that repeats an `idempotency-key` header within 24 hours isn't made twice. Besides `short_of_cover`, a plan can be refused as `short_of_rest`, `paddock_occupied` or `herd_double_booked`, which give the shortfall in `days`, and the `other_stay`. If the rest is counted from the paddock's `last_left`, the reply has that in place of `other_stay`.
 
 ## Growth, rest and the past
 
 - **Growth levels off at a ceiling,** which is 4,000 kg/ha unless the manager sets another. Each day the grass grows by its regrowth, but not past the ceiling, and then the herd eats its size times its intake. Weights are dry matter.
 - **A herd grazes on the day that it arrives, and not on the day that it leaves.** After it leaves on the 10th, a rest of 21 days lets the next herd arrive on the 31st.
+- **The manager can record when a paddock was really left,** as its `last_left`, after grazing that wasn't planned or that came before the paddock was entered. It's `null` until it's given, and a date after today gets 400 `in_the_future`. A stay that begins today or later needs its rest from the later of `last_left` and the previous stay's leaving, and on a tie a refusal names the stay. A `last_left` that would leave a planned stay short is refused until that stay has been shifted. It changes no stay and no grass, so send a measured cover too. To correct it, send another date.
 - **A stay that ends today has done its grazing, and isn't judged for cover.** So a stay under way can always be ended today, and is then in the way of no measurement or other edit. It's judged again if it's extended.
 - **Days before today are locked.** A stay can be shifted or canceled through the day that it begins. After that only its day of leaving can change, to today or later, and once that day has passed nothing can. A change to a herd or a paddock applies from this morning.
 
@@ -78,28 +79,28 @@ Every edit since the backup is lost, and has to be entered again. The data that 
 ## What's proved, and what's tested
 
 **Proved of every route,** starting from a new farm:
-- No route can save a plan in which a stay that hasn't begun lacks its rest, a stay with grazing still to come leaves less than the residual cover, or two stays that aren't over share a day and a paddock or a herd. Every stay has its herd and its paddock.
-- Each edit is saved with its date, which is never earlier than the last edit's. No route changes where a herd was before that date.
+- No route can save a plan in which a stay that begins today or later lacks its rest, from an earlier stay or from `last_left`, a stay with grazing still to come leaves less than the residual cover, or two stays that aren't over share a day and a paddock or a herd. Every stay has its herd and its paddock.
+- Each edit is saved with the clock's date in the farm's time zone, or with the last edit's if that's later. This is exact, with no day allowed either way. No route changes where a herd was before that date, so none can rewrite the days since the last edit.
 - No change to a herd or a stay alters what has been eaten: each paddock is saved with the grass that the old plan projected for that morning.
-- A grazier's request adds, removes and changes no paddock, except to save that same grass.
+- A grazier's request adds, removes and changes no paddock, except to save that same grass. So only the manager sets `last_left`, and no route sets it to a day after today.
 
 The store also checks these on every change as the server runs, and it's proved that those checks pass every edit that a route accepts.
 
 **Proved of each edit:**
-- An edit that's accepted does what was asked, and changes no other field or row, except to bring the grass up to the new day. A paddock's grass differs from what was projected only if the edit measures or resizes it.
-- An edit is refused just when the plan that it asks for breaks a limit, or when it's for a herd, paddock or stay that isn't there, leaves a stay with no days, changes what's locked, removes a herd or paddock that has stays, or adds to a full farm. The reason that's given is one that applies. Counting the stays that aren't over, for their limit of 10,000, is only tested.
+- An edit that's accepted does what was asked, and changes no other field or row, except to bring the grass up to the new day. A paddock's grass differs from what was projected only if the edit measures or resizes it. So setting `last_left` changes no stay and no grass, and no edit sets it unasked.
+- An edit is refused just when the plan that it asks for breaks a limit, or when it's for a herd, paddock or stay that isn't there, leaves a stay with no days, changes what's locked, gives a `last_left` after today, removes a herd or paddock that has stays, or adds to a full farm. The reason that's given is one that applies. Counting the stays that aren't over, for their limit of 10,000, is only tested.
 - An edit that's refused leaves the farm as it was.
-- The JSON that refuses a conflict names stays that really break the limit, and exactly how far: in days of rest, in days of overlap, or in kg and in kg/ha rounded up. A refusal for cover never names a stay that has no grazing left.
+- The JSON that refuses a conflict names stays that really break the limit, and exactly how far: in days of rest, in days of overlap, or in kg and in kg/ha rounded up. A short rest is counted from the later of `last_left` and the previous stay, and the reply has just that one, or the stay on a tie. A refusal for cover never names a stay that has no grazing left.
 
 **Proved of the grass:**
 - The grass in the check and in the store is what growing and eating one day at a time gives, to the gram. So are a projection's kg grown and eaten, and the covers in a projection and on a paddock, which are rounded down.
 - In a plan that keeps its limits, no herd eats grass that isn't there, on any day. The passing of days makes no new conflict, and changes no later day's projection.
 
 **Where the proofs stop:**
-- They take an edit's date as given. That it's today's date on the farm, and so that yesterday is locked, is only tested.
+- They trust the clock. The routes and the store's rule share one function that turns its time into the farm's date, and that function is only tested.
 - They take the caller's role as given. That a token is needed, and that a grazier's doesn't count as the manager's, is only tested.
 - Reading a request and sending its reply are only tested.
 - They take the store library's word for how its tables behave. It doesn't promise that an index lists a stay only once, so the code checks at run time that none comes twice in a row.
 - They're about calls that return, so they don't rule out a panic or a request that runs out of time, which gets an error.
 
-**The rest is only tested.** A plain model goes through generated histories of all nine kinds of edit, with round and uneven numbers. It's compared with the farm's rows, and with the real server over HTTP and across restarts, which covers reading each request, the replies, and the words of a conflict's message. Its farms are small, and its numbers are of everyday size. Other tests cover tokens and roles, time zones, the ends of the ranges, a full farm, lists of stays, edits made at the same time, and crashes. test/run.py tries the built server with a large farm, and slow/largest.sh with the largest.
+**The rest is only tested.** A plain model goes through generated histories of all nine kinds of edit, with round and uneven numbers. It's compared with the farm's rows, and with the real server over HTTP and across restarts, which covers reading each request, the replies, and the words of a conflict's message. Its farms are small, and its numbers are of everyday size. Other tests cover tokens and roles, time zones, a clock that jumps, the ends of the ranges, a full farm, lists of stays, edits made at the same time, and crashes. test/run.py tries the built server with a large farm, and slow/largest.sh with the largest. test/backup.py makes and restores a backup by running the commands above.
