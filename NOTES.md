@@ -9,10 +9,13 @@ None.
 3. A paddock holds one herd at a time, and a herd is in one paddock at a time.
 4. A refused edit changes nothing, and names a stay that really falls short, and by how much. A refusal for cover never names a stay that has no grazing left.
 5. Two edits made at once can't both succeed if together they break a limit, and an edit that was accepted isn't lost.
-6. Only the manager changes a paddock or its limits, and nobody sees or changes anything without a token. A grazier's edit may only bring the grass up to a new day, as projected.
-7. The past can't be rewritten: no edit changes where a herd was, or what it ate, before today. No route, old or new, can rewrite the days that have passed since the last edit.
+6. Only the manager changes a paddock or its limits, and nobody sees or changes anything without a token. A grazier's edit or revision may only bring the grass up to a new day, as projected.
+7. The past can't be rewritten: no edit, and no mix of a revision's steps, changes where a herd was, or what it ate, before today. No route, old or new, can rewrite the days that have passed since the last edit.
 8. An edit that's accepted does what was asked and nothing else, and one that breaks no limit or other rule is accepted.
 9. Only the manager sets `last_left`, and never to a day after today. Setting it changes no stay and no grass.
+10. A revision is saved whole or not at all, and nobody ever sees part of one, even during another edit or after a crash. A refusal or a dry run changes nothing.
+11. A revision is accepted just when each step is allowed and the final plan keeps every limit. It then does what its steps ask and nothing else.
+12. A measurement is this morning's cover, whatever comes with it. A paddock that a change neither measures nor resizes has exactly the grass that the old plan projected for this morning.
 
 ## Other rules that a user would notice
 - Each paddock has its own minimum rest and residual cover.
@@ -26,6 +29,10 @@ None.
 - A new minimum rest applies to stays that begin today or later, counted from `last_left` and from the last stay, even if that's over. A new residual applies to stays that end tomorrow or later.
 - If an edit causes several conflicts, one is named: a herd in two places before anything else, and in a paddock an overlap or a short rest before short cover.
 - A stay that a refused edit would have added is named without an id.
+- To a hold, a later stay is one that arrives after the held stay arrives, even if earlier steps have left the two overlapping. One that arrives on the same day doesn't move. The held stay's leaving moves whatever `until` is.
+- An `until` or a `dry_run` of `null` is refused.
+- A step can't name a stay that an earlier step added, since that has no id yet. A hold of an earlier stay does move it.
+- A dry run doesn't use up its `idempotency-key`, so the real request may have the same one. Under a key that's already used, it gets 409 `key_reused`.
 - Grass that's over the ceiling stays, and grows again once it's been eaten down to it.
 - A paddock that's resized keeps its cover in kg/ha, rounded down to the gram of grass.
 - Covers are shown rounded down to 0.1 kg/ha, and shortfalls rounded up. Past days' grass isn't kept, but past stays are.
