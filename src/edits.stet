@@ -136,7 +136,7 @@ fn add_paddock(edit farm: Farm, id: Str, paddock: Paddock) {
   farm.paddocks.insert(id, paddock)
 }
 
-fn change_paddock(edit farm: Farm, id: Str, changes: PaddockChanges) {
+pub fn change_paddock(edit farm: Farm, id: Str, changes: PaddockChanges) {
   paddock = farm.paddocks.get(id) else fail Refusal.not_found
   check_last_left(changes.last_left, farm.today)
   was = paddock.terms
@@ -176,7 +176,7 @@ fn add_herd(edit farm: Farm, id: Str, herd: Herd) {
   farm.herds.insert(id, herd)
 }
 
-fn change_herd(edit farm: Farm, id: Str, changes: HerdChanges) {
+pub fn change_herd(edit farm: Farm, id: Str, changes: HerdChanges) {
   was = farm.herds.get(id) else fail Refusal.not_found
   farm.herds.put(id, Herd {
     name: changes.name else was.name,
@@ -192,11 +192,14 @@ fn remove_herd(edit farm: Farm, id: Str) {
 }
 
 fn add_stay(edit farm: Farm, id: Str, new: NewStay) {
+  farm.stays.insert(id, added_stay(farm, new, count_stays_ahead(farm.stays, farm.today)))
+}
+
+pub fn added_stay(farm: Farm, new: NewStay, stays_ahead: Size) -> Stay {
   stay = checked_stay(farm, new)
   if stay.arrive < farm.today { fail Refusal.in_the_past }
-  if count_stays_ahead(farm.stays, farm.today) >= max_stays_ahead { fail Refusal.too_many_stays }
-
-  farm.stays.insert(id, stay)
+  if stays_ahead >= max_stays_ahead { fail Refusal.too_many_stays }
+  stay
 }
 
 pub fn count_stays_ahead(
@@ -207,7 +210,11 @@ pub fn count_stays_ahead(
 }
 
 fn shift_stay(edit farm: Farm, id: Str, changes: StayChanges) {
-  was = farm.stays.get(id) else fail Refusal.not_found
+  farm.stays.put(id, shifted_stay(farm, farm.stays.get(id), changes))
+}
+
+pub fn shifted_stay(farm: Farm, row: Stay?, changes: StayChanges) -> Stay {
+  was = row else fail Refusal.not_found
   if was.status(farm.today) is :over { fail Refusal.stay_over }
 
   stay = checked_stay(farm, NewStay {
@@ -224,13 +231,18 @@ fn shift_stay(edit farm: Farm, id: Str, changes: StayChanges) {
     fail Refusal.in_the_past
   }
 
-  farm.stays.put(id, stay)
+  stay
 }
 
 fn cancel_stay(edit farm: Farm, id: Str) {
-  stay = farm.stays.get(id) else fail Refusal.not_found
-  match stay.status(farm.today) {
-    :planned => farm.stays.remove(id)
+  check_cancel(farm.stays.get(id), farm.today)
+  farm.stays.remove(id)
+}
+
+pub fn check_cancel(row: Stay?, today: Date) {
+  stay = row else fail Refusal.not_found
+  match stay.status(today) {
+    :planned => {}
     :under_way => fail Refusal.stay_under_way
     :over => fail Refusal.stay_over
   }
