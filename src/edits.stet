@@ -60,6 +60,7 @@ pub table Refusal   | status: u16 | message: Str {
   unknown_paddock   | 400         | "There's no such paddock."
   no_days           | 400         | "A herd has to leave on a later day than it arrives."
   in_the_future     | 400         | "The day that a paddock was last left can't be after today."
+  out_of_range      | 400         | "A date can't be moved past the year 9999."
   in_the_past       | 409         | "A herd can't be planned to arrive or leave before today."
   stay_under_way    | 409         | "The stay has begun, so only the day of leaving can change."
   stay_over         | 409         | "The stay is over, so it can't change."

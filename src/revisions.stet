@@ -3,6 +3,7 @@
 import time { Date }
 import ./edits { HerdChanges, NewStay, PaddockChanges, Refusal, StayChanges, Unsound }
 import ./farm { Farm, Stay }
+import ./units { HoldDays }
 
 pub type Step =
   | add_stay(Text, NewStay)
@@ -10,6 +11,10 @@ pub type Step =
   | cancel_stay(Text)
   | change_herd(Text, HerdChanges)
   | change_paddock(Text, PaddockChanges)
+  | hold(Text, Hold)
+
+// Later stays that were to arrive on `until` or after it don't move.
+pub data Hold { days: HoldDays, until: Date? = none }
 
 // Steps are numbered from 1.
 pub data RefusedStep { number: Int, refusal: Refusal }
@@ -65,6 +70,7 @@ fn Draft.make(edit self, step: Step) {
     :cancel_stay(id) => @cancel_stay(id)
     :change_herd(id, changes) => edits.change_herd(edit @farm, id, changes)
     :change_paddock(id, changes) => edits.change_paddock(edit @farm, id, changes)
+    :hold(id, asked) => @hold(id, asked)
   }
 }
 
@@ -81,3 +87,22 @@ fn Draft.cancel_stay(edit self, id: Str) {
   edits.check_cancel(@find(id), @farm.today)
   _ = @ahead.swap_remove(id)
 }
+
+fn Draft.hold(edit self, id: Str, asked: Hold) {
+  held = @find(id) else fail Refusal.not_found
+  @shift_stay(id, StayChanges { leave: moved(held.leave, asked.days) })
+  for _, edit stay in @ahead {
+    is_later = stay.herd == held.herd and stay.arrive > held.arrive
+    is_fixed = asked.until is some(until) and stay.arrive >= until
+    if is_later and not is_fixed { move_both_dates(edit stay, asked.days, @farm.today) }
+  }
+}
+
+fn move_both_dates(edit stay: Stay, days: HoldDays, today: Date) {
+  if stay.arrive < today { fail Refusal.stay_under_way }
+  (arrive, leave) = (moved(stay.arrive, days), moved(stay.leave, days))
+  if arrive < today { fail Refusal.in_the_past }
+  stay = Stay { ..stay, arrive, leave }
+}
+
+fn moved(date: Date, days: HoldDays) -> Date { date.plus_days(days) else fail Refusal.out_of_range }

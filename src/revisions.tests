@@ -67,3 +67,43 @@ test "a full plan has room for a step's stay only after one has been canceled" {
   expect outcome(farm, [:cancel_stay("2"), extra], today: 21).ends_with("extra 30-31")
   expect outcome(farm, [extra], today: 22).ends_with("extra 30-31")
 }
+
+fn hold(id: Str, days: HoldDays, until: Int? = none) -> Step {
+  :hold(id, Hold { days, until: until.map(day => march(day)) })
+}
+
+test "a hold moves the stay's leaving, and the same herd's later stays" {
+  expect outcome(rotation(), [hold("a", 1)]) == "a 10-13, b 13-15, c 25-27, d 29-31"
+  expect outcome(rotation(), [hold("b", -1)]) == "a 10-12, b 12-13, c 25-27, d 27-29"
+  expect outcome(rotation(), [hold("a", 1)], today: 12) == "a 10-13, b 13-15, c 25-27, d 29-31"
+}
+
+test "a hold leaves alone the stays that were to arrive on `until` or after it" {
+  expect outcome(rotation(), [hold("a", 1, until: 28)]) == "a 10-13, b 13-15, c 25-27, d 28-30"
+  expect outcome(rotation(), [hold("a", 1, until: 29)]) == "a 10-13, b 13-15, c 25-27, d 29-31"
+  expect outcome(rotation(), [hold("a", -1, until: 1)]) == "a 10-11, b 12-14, c 25-27, d 28-30"
+}
+
+test "between two steps, a later stay is one that arrives later" {
+  expect outcome(rotation(), [shift("a", 10, 15), hold("a", 1), shift("a", 10, 13)])
+    == "a 10-13, b 13-15, c 25-27, d 29-31"
+  expect outcome(rotation(), [shift("b", 10, 14), hold("a", 1), :cancel_stay("a")])
+    == "b 10-14, c 25-27, d 29-31"
+}
+
+test "a hold is refused for whatever a shift of one of its stays would be, the held one first" {
+  expect outcome(rotation(), [hold("e", 1)]) == "step 1: not_found"
+  expect outcome(rotation(), [hold("a", -365)]) == "step 1: no_days"
+  expect outcome(rotation(), [hold("a", -1)], today: 12) == "step 1: in_the_past"
+  expect outcome(rotation(), [hold("a", 1)], today: 13) == "step 1: stay_over"
+  expect outcome(rotation(), [shift("a", 10, 20), hold("a", -3)]) == "step 2: in_the_past"
+}
+
+test "a hold can't push a date past the year 9999" {
+  (arrive, leave) =
+    (Date { year: 9999, month: 12, day: 29 }, Date { year: 9999, month: 12, day: 30 })
+  last: Step = :shift_stay("d", StayChanges { arrive, leave })
+  held = each("a", "d")
+  expect outcome(rotation(), [last, hold(held, 1)]).ends_with("-31")
+  expect outcome(rotation(), [last, hold(held, 2)]) == "step 2: out_of_range"
+}

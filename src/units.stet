@@ -15,6 +15,7 @@ pub type KgPerHead = Decimal(2)
 pub type Intake = KgPerHead where 0.01 <= it <= 1_000  // each day
 
 pub type RestDays = Int where 0 <= it <= 3_650
+pub type HoldDays = Int where -365 <= it <= 365 and it != 0, "must be -365 to 365, and not 0"
 
 // A paddock's grass is counted in grams, of which every product of the quantities above is a whole
 // number. So a projection never rounds, however long it runs.
