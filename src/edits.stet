@@ -159,7 +159,9 @@ pub fn change_paddock(edit farm: Farm, id: Str, changes: PaddockChanges) {
       else panic("a cover has a limit")
   }
 
-  farm.paddocks.put(id, Paddock { terms, grass })
+  is_corrected = changes.cover_kg_per_ha is not none or terms.area_ha != was.area_ha
+  corrections = paddock.corrections + if is_corrected { 1 } else { 0 }
+  farm.paddocks.put(id, Paddock { terms, grass, corrections })
 }
 
 fn check_last_left(last_left: Date?, today: Date) {

@@ -20,7 +20,9 @@ pub data Terms {
 
 pub Terms is Json { writes_null = true }
 
-pub data Paddock { terms: Terms, grass: Grams }
+// `corrections` goes up whenever it's measured or resized. That's how the store's rules tell those
+// from an edit that has worked out the grass wrongly.
+pub data Paddock { terms: Terms, grass: Grams, corrections: Int = 0 }
 
 pub data Herd is Json { name: Name, size: HeadCount, intake_kg_per_head: Intake }
 

@@ -78,6 +78,8 @@ pub spec fn is_changed(was: Paddock, grass: Int, asked: PaddockChanges, paddock:
     and terms.min_rest_days == (asked.min_rest_days else old_terms.min_rest_days)
     and terms.residual_kg_per_ha == (asked.residual_kg_per_ha else old_terms.residual_kg_per_ha)
     and terms.last_left == (asked.last_left else old_terms.last_left)
+    and (paddock.corrections == was.corrections)
+      == (asked.cover_kg_per_ha is none and area == old_area)
     and if asked.cover_kg_per_ha is some(cover) {
       paddock.grass == area * cover.units
     } else {

@@ -19,6 +19,7 @@ pub data Field {
   residual: Int = 15_000,
   rest_days: Int = 10,
   last_left: Int? = none,
+  corrections: Int = 0,
 }
 
 // The intake is in hundredths of a kilogram.
@@ -191,6 +192,7 @@ pub fn Model.propose(edit self, edit rng: Rng, new_id: Str) -> Edit {
       var added = Field { name: new_id }
       _ = added.propose(edit rng, new_id, @today)
       added.grass = added.grams(amount(edit rng, 56_000))
+      added.corrections = 0
       @fields[new_id] = added
       :add_paddock(new_id, added.row())
     }
@@ -258,6 +260,7 @@ fn sometimes(edit rng: Rng) -> Bool { rng.below(4) == 0 }
 
 // Each of these three changes any number of its fields.
 fn Field.propose(edit self, edit rng: Rng, name: Str, today: Int) -> PaddockChanges {
+  old_area = @area
   var changes = PaddockChanges {}
   if sometimes(edit rng) {
     @name = name
@@ -276,6 +279,8 @@ fn Field.propose(edit self, edit rng: Rng, name: Str, today: Int) -> PaddockChan
     @grass = @grams(cover)
     changes.cover_kg_per_ha = KgPerHectare.units(cover)
   }
+
+  if @area != old_area or changes.cover_kg_per_ha is not none { @corrections += 1 }
 
   if sometimes(edit rng) {
     @growth = amount(edit rng, 3_200)
@@ -357,7 +362,7 @@ pub fn Field.row(self) -> Paddock {
     last_left: @last_left.map(day => march(day)),
   }
 
-  Paddock { terms, grass: @grass }
+  Paddock { terms, grass: @grass, corrections: @corrections }
 }
 
 pub fn Mob.row(self) -> Herd {

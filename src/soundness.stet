@@ -241,14 +241,17 @@ pub spec fn is_carried(farm: Farm, id: Text, day: Date, row: Paddock?) -> Bool {
   was = farm.paddocks.row(id) else return row is none
   row is some(paddock)
     and paddock.terms == was.terms
+    and paddock.corrections == was.corrections
     and paddock.grass == grass_on(farm, id, was, day.day_number())
 }
 
-// Each paddock that's in both farms has the grass that `farm` projects for the day of `later`.
+// Each paddock that's in both farms has the grass that `farm` projects for the day of `later`,
+// unless it has been measured or resized.
 pub spec fn has_planned_grass(farm: Farm, later: Farm) -> Bool {
   every id: Text {
     if farm.paddocks.row(id) is some(was) and later.paddocks.row(id) is some(paddock) {
-      paddock.grass == grass_on(farm, id, was, later.today.day_number())
+      paddock.corrections > was.corrections
+        or paddock.grass == grass_on(farm, id, was, later.today.day_number())
     }
   }
 }

@@ -19,20 +19,24 @@ fn past_part(row: Stay?, today: Date) -> Stay? {
   if stay.leave <= today { stay } else { Stay { ..stay, leave: today } }
 }
 
-// Each paddock that's in both farms has the grass that `was` projected for the day of `farm`.
+// Each paddock that's in both farms has the grass that `was` projected for the day of `farm`,
+// unless it has been measured or resized.
 fn has_planned_grass(was: Farm, farm: Farm) -> Bool {
   claim if soundness.is_sound(was) and soundness.has_planned_grass(was, farm) { result }
 
   if farm.today <= was.today {
     return farm.paddocks.all_changes(was.paddocks, (_, old_row, new_row) => {
-      old_row is none or new_row is none or old_row?.grass == new_row?.grass
+      before = old_row else return true
+      after = new_row else return true
+      after.corrections > before.corrections or after.grass == before.grass
     })
   }
 
   // On a new day, a row that was left alone can be wrong too.
   was.paddocks.all().to_list().all(((id, old_row)) => {
     new_row = farm.paddocks.get(id) else return true
-    new_row.grass == was.grass_on(id, old_row, farm.today)
+    new_row.corrections > old_row.corrections
+      or new_row.grass == was.grass_on(id, old_row, farm.today)
   })
 }
 
@@ -44,12 +48,14 @@ pub State is saved_state.Stored {
 
     // Anyone's edit may bring the grass up to a new day.
     grass_as_planned = has_planned_grass(was, after.farm)
-    same_terms =
-      paddocks.all_changes(was.paddocks, (_, old_row, new_row) => old_row?.terms == new_row?.terms)
+    same_terms = paddocks.all_changes(was.paddocks, (_, old_row, new_row) => {
+      old_row?.terms == new_row?.terms and old_row?.corrections == new_row?.corrections
+    })
+
     only_manager = access.is_manager(tx.role) or (same_terms and grass_as_planned)
     tx.guard_rule("only the manager changes a paddock or its limits", only_manager)
 
-    // The manager's measurement may replace the grass, but not in the same change as one of these.
+    // The manager may measure or resize a paddock in the same change as one of these.
     same_grazing = herds.all_changes(was.herds, (_, _, _) => false)
       and stays.all_changes(was.stays, (_, _, _) => false)
     same_eaten = grass_as_planned or same_grazing

@@ -107,6 +107,28 @@ test "a change to a herd or a stay leaves what has been eaten as it was" {
   })
 }
 
+fn measure(edit farm: Farm, paddock: Str) {
+  edits.change_paddock(edit farm, paddock, edits.PaddockChanges {
+    cover_kg_per_ha: 2_900,
+  }) catch _ {
+    panic("the paddock is there")
+  }
+}
+
+test "the manager's measurement may come with a change to a herd, and excuses no other paddock" {
+  role = each(access.grazier_role, access.manager_role)
+  today = march(each(10, 11))
+  extra = each(0, 1)
+  allowed = is_allowed(role, farm => {
+    farm.catch_up(today)
+    farm.herds.put("cows", Herd { ..samples.cows, size: 1 })
+    measure(edit farm, "north")
+    _ = farm.paddocks.update("south", row => { row.grass += extra })
+  })
+
+  expect allowed == (role == access.manager_role and extra == 0)
+}
+
 test "where a herd was before today never changes" {
   expect is_allowed(farm => farm.stays.put("a", stay(8, 10)))
   expect not is_allowed(farm => farm.stays.put("a", stay(8, 9)))
