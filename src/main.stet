@@ -11,6 +11,7 @@ import ./calendar
 import ./grass_routes
 import ./herd_routes
 import ./paddock_routes
+import ./revision_routes
 import ./state { database }
 import ./stay_routes
 
@@ -19,6 +20,7 @@ fn add_routes(edit router: http.Router<Text>) {
   grass_routes.add_routes(edit router)
   herd_routes.add_routes(edit router)
   stay_routes.add_routes(edit router)
+  revision_routes.add_routes(edit router)
   router.health("/healthz", () => true)
 }
 

@@ -4,16 +4,18 @@ import time { Date }
 import server/http { Response }
 import ./edits { Refusal, Unsound }
 import ./farm { Conflict, Farm }
+import ./revisions { Step }
 import ./schedule { Breach, Visit }
 import ./soundness
 import ./units { Kg, KgPerHectare }
 
-data RefusalReply is Json { error: Text, message: Text }
+data RefusalReply is Json { error: Text, message: Text, step: Int? }
 
-pub fn refused(refusal: Refusal) -> Response {
+pub fn refused(refusal: Refusal, step: Int? = none) -> Response {
   http.json(refusal.status, json.encode(RefusalReply {
     error: refusal.name,
     message: refusal.message,
+    step,
   }))
 }
 
@@ -30,9 +32,11 @@ data ConflictReply is Json {
 
 data Amount { days: Int? = none, kg: Kg? = none, kg_per_ha: KgPerHectare? = none }
 
-// It's as the edit would have left it. A stay that the edit would have added has no id.
+// It's as the edit would have left it. A stay that the edit would have added has no id, and in a
+// revision it has the number of its step.
 data NamedStay {
   id: Text?,
+  step: Int?,
   herd: Text,
   herd_name: Text,
   paddock: Text,
@@ -43,10 +47,14 @@ data NamedStay {
 
 fn NamedStay.in_words(self) -> Text { "{@herd_name} in {@paddock_name} from {@arrive} to {@leave}" }
 
-fn name_stay(saved: Farm, proposed: Farm, visit: Visit) -> NamedStay {
+// Each stay of a refused plan is either saved already, or was to be added.
+data Origins { saved: Farm, steps: List<Step> }
+
+fn name_stay(origins: Origins, proposed: Farm, visit: Visit) -> NamedStay {
   stay = proposed.stays.get(visit.stay) else panic("a visit is made from a stay")
   NamedStay {
-    id: if saved.stays.has(visit.stay) { visit.stay } else { none },
+    id: if origins.saved.stays.has(visit.stay) { visit.stay } else { none },
+    step: revisions.step_that_adds(origins.steps, visit.stay),
     herd: stay.herd,
     herd_name: proposed.herd(stay.herd).name,
     paddock: stay.paddock,
@@ -57,26 +65,31 @@ fn name_stay(saved: Farm, proposed: Farm, visit: Visit) -> NamedStay {
 }
 
 // The reply names the conflict's stays, and says how far their rows are from the limit.
-spec fn is_true(reply: ConflictReply, saved: Farm, proposed: Farm, conflict: Conflict) -> Bool {
+spec fn is_true(
+  reply: ConflictReply,
+  origins: Origins,
+  proposed: Farm,
+  conflict: Conflict,
+) -> Bool {
   match conflict {
     :double_booked(visit, after) => reply.error == "herd_double_booked"
-      and tells_days(reply, saved, proposed, visit.stay, after.stay)
+      and tells_days(reply, origins, proposed, visit.stay, after.stay)
     :in_paddock(Breach { visit, shortfall }) => match shortfall {
       :occupied(after) => reply.error == "paddock_occupied"
-        and tells_days(reply, saved, proposed, visit.stay, after.stay)
+        and tells_days(reply, origins, proposed, visit.stay, after.stay)
       :rest(after, _) => reply.error == "short_of_rest"
-        and tells_days(reply, saved, proposed, visit.stay, after.stay)
+        and tells_days(reply, origins, proposed, visit.stay, after.stay)
       :rest_since(_, _) =>
-        reply.error == "short_of_rest" and tells_last_left(reply, saved, proposed, visit.stay)
+        reply.error == "short_of_rest" and tells_last_left(reply, origins, proposed, visit.stay)
       :cover(_) =>
-        reply.error == "short_of_cover" and tells_cover(reply, saved, proposed, visit.stay)
+        reply.error == "short_of_cover" and tells_cover(reply, origins, proposed, visit.stay)
     }
   }
 }
 
 spec fn tells_days(
   reply: ConflictReply,
-  saved: Farm,
+  origins: Origins,
   proposed: Farm,
   id: Text,
   other_id: Text,
@@ -90,20 +103,20 @@ spec fn tells_days(
     soundness.shared_days(stay, other)
   }
 
-  names(reply.stay, saved, proposed, id)
+  names(reply.stay, origins, proposed, id)
     and reply.other_stay is some(named)
-    and names(named, saved, proposed, other_id)
+    and names(named, origins, proposed, other_id)
     and reply.last_left is none
     and days > 0
     and reply.shortfall.days == days
 }
 
-spec fn tells_last_left(reply: ConflictReply, saved: Farm, proposed: Farm, id: Text) -> Bool {
+spec fn tells_last_left(reply: ConflictReply, origins: Origins, proposed: Farm, id: Text) -> Bool {
   stay = proposed.stays.row(id) else return false
   paddock = proposed.paddocks.row(stay.paddock) else return false
   left = paddock.terms.last_left else return false
   days = paddock.terms.min_rest_days - (stay.arrive.day_number() - left.day_number())
-  names(reply.stay, saved, proposed, id)
+  names(reply.stay, origins, proposed, id)
     and reply.other_stay is none
     and reply.last_left == left
     and days > 0
@@ -111,12 +124,12 @@ spec fn tells_last_left(reply: ConflictReply, saved: Farm, proposed: Farm, id: T
 }
 
 // The weight is exact, and the cover is the fewest tenths of a kg/ha that would make it up.
-spec fn tells_cover(reply: ConflictReply, saved: Farm, proposed: Farm, id: Text) -> Bool {
+spec fn tells_cover(reply: ConflictReply, origins: Origins, proposed: Farm, id: Text) -> Bool {
   stay = proposed.stays.row(id) else return false
   paddock = proposed.paddocks.row(stay.paddock) else return false
   grams = soundness.cover_lacking(proposed, stay, paddock)
   area = paddock.terms.area_ha.units
-  names(reply.stay, saved, proposed, id)
+  names(reply.stay, origins, proposed, id)
     and grams > 0
     and reply.shortfall.kg is some(kg)
     and kg.units == grams
@@ -124,9 +137,9 @@ spec fn tells_cover(reply: ConflictReply, saved: Farm, proposed: Farm, id: Text)
     and (cover.units - 1) * area < grams <= cover.units * area
 }
 
-spec fn names(named: NamedStay, saved: Farm, proposed: Farm, id: Text) -> Bool {
+spec fn names(named: NamedStay, origins: Origins, proposed: Farm, id: Text) -> Bool {
   proposed.stays.row(id) is some(stay)
-    and (if saved.stays.row(id) is none { named.id is none } else { named.id == id })
+    and (if origins.saved.stays.row(id) is none { named.id is none } else { named.id == id })
     and named.herd == stay.herd
     and named.paddock == stay.paddock
     and named.arrive == stay.arrive
@@ -137,32 +150,33 @@ spec fn names(named: NamedStay, saved: Farm, proposed: Farm, id: Text) -> Bool {
     and named.paddock_name == paddock.terms.name
 }
 
-pub fn conflict(saved: Farm, unsound: Unsound) -> Response {
+pub fn conflict(saved: Farm, unsound: Unsound, steps: List<Step> = []) -> Response {
   proved require soundness.has_conflict(unsound.proposed, unsound.conflict)
   claim result.status == 409
   claim before http.json(_, body) {
     json.try_decode<ConflictReply>(body) is some(reply)
-      and is_true(reply, saved, unsound.proposed, unsound.conflict)
+      and is_true(reply, Origins { saved, steps }, unsound.proposed, unsound.conflict)
   }
 
-  http.json(409, json.encode(reply_for(saved, unsound.proposed, unsound.conflict)))
+  origins = Origins { saved: copy saved, steps }
+  http.json(409, json.encode(reply_for(origins, unsound.proposed, unsound.conflict)))
 }
 
-fn reply_for(saved: Farm, proposed: Farm, conflict: Conflict) -> ConflictReply {
+fn reply_for(origins: Origins, proposed: Farm, conflict: Conflict) -> ConflictReply {
   proved require soundness.has_conflict(proposed, conflict)
-  claim is_true(result, saved, proposed, conflict)
+  claim is_true(result, origins, proposed, conflict)
 
   match conflict {
     :double_booked(visit, after) => overlap(
       "herd_double_booked",
-      name_stay(saved, proposed, visit),
-      name_stay(saved, proposed, after),
+      name_stay(origins, proposed, visit),
+      name_stay(origins, proposed, after),
     )
     :in_paddock(Breach { visit, shortfall }) => {
-      stay = name_stay(saved, proposed, visit)
+      stay = name_stay(origins, proposed, visit)
       match shortfall {
-        :occupied(after) => overlap("paddock_occupied", stay, name_stay(saved, proposed, after))
-        :rest(after, days) => short_of_rest(stay, name_stay(saved, proposed, after), days)
+        :occupied(after) => overlap("paddock_occupied", stay, name_stay(origins, proposed, after))
+        :rest(after, days) => short_of_rest(stay, name_stay(origins, proposed, after), days)
         :rest_since(day, days) => short_of_rest_since(stay, Date.from_day_number(day), days)
         :cover(grams) => short_of_cover(proposed, stay, grams)
       }

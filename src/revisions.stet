@@ -1,5 +1,6 @@
 // A revision is several steps that are made as one edit. Only the plan that they end with has to
 // keep the limits.
+import json { Json }
 import time { Date }
 import ./edits { HerdChanges, NewStay, PaddockChanges, Refusal, StayChanges, Unsound }
 import ./farm { Farm, Stay }
@@ -15,9 +16,14 @@ pub type Step =
 
 // Later stays that were to arrive on `until` or after it don't move.
 pub data Hold { days: HoldDays, until: Date? = none }
+pub Hold is Json { null_is_none = false }
 
 // Steps are numbered from 1.
 pub data RefusedStep { number: Int, refusal: Refusal }
+
+pub fn step_that_adds(steps: [Step], id: Str) -> Int? {
+  steps.find_where(step => step is :add_stay(added, _) and added == id).map(at => at + 1)
+}
 
 // Makes every step on the day that the clock shows, or else fails and changes nothing.
 pub fn revise(edit farm: Farm, steps: [Step], clock: Date) {

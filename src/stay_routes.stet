@@ -1,5 +1,6 @@
 // The routes for stays.
 import error
+import format
 import json { Json }
 import time { Date }
 import server/http { Request, Response }
@@ -19,24 +20,17 @@ pub fn add_routes(edit router: http.Router<Text>) {
   router.write("DELETE /stays/:id", cancel)
 }
 
-data StayReply is Json {
-  id: Text,
-  herd: Text,
-  paddock: Text,
-  arrive: Date,
-  leave: Date,
-  status: Status,
+pub data StayView is Json { herd: Text, paddock: Text, arrive: Date, leave: Date, status: Status }
+
+pub fn StayView.of(stay: Stay, today: Date) -> StayView {
+  Stay { herd, paddock, arrive, leave } = stay
+  StayView { herd, paddock, arrive, leave, status: stay.status(today) }
 }
 
+data StayReply is Json { id: Text, stay: format.Flat<StayView> }
+
 fn reply_for(id: Str, stay: Stay, today: Date) -> StayReply {
-  StayReply {
-    id,
-    herd: stay.herd,
-    paddock: stay.paddock,
-    arrive: stay.arrive,
-    leave: stay.leave,
-    status: stay.status(today),
-  }
+  StayReply { id, stay: format.Flat(StayView.of(stay, today)) }
 }
 
 fn find(farm: Farm, id: Str, clock: Date) -> StayReply {
