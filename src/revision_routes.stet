@@ -16,7 +16,7 @@ import ./stay_routes { StayView }
 
 pub fn add_routes(edit router: http.Router<Text>) { router.write("POST /revisions", revise) }
 
-data Revision is Json { steps: AskedSteps }
+data Revision is Json { steps: AskedSteps, dry_run: Bool = false }
 
 type AskedSteps = List<AskedStep> where 1 <= it.size <= 200, "must have 1 to 200 steps"
 
@@ -54,6 +54,7 @@ fn revise(caller: Worker, request: Request, revision: Revision) -> Response {
       fail error.forbidden("only the manager changes a paddock")
     }
 
+    if revision.dry_run { tx.dry_run() }
     was = copy state.farm
     revisions.revise(edit state.farm, steps, calendar.date_at(tx.now)) catch e {
       return match e {
@@ -62,21 +63,25 @@ fn revise(caller: Worker, request: Request, revision: Revision) -> Response {
       }
     }
 
-    http.json_of(200, reply_for(was, state.farm, steps))
+    http.json_of(200, reply_for(was, state.farm, steps, revision.dry_run))
   })
 }
 
 data RevisionReply is Json { stays: List<RevisedStay>, canceled: List<Text> }
 
-// Only an added stay has a `step`.
-data RevisedStay { id: Text, step: Int?, stay: format.Flat<StayView> }
+// Only an added stay has a `step`, and in a dry run it has no `id`.
+data RevisedStay { id: Text?, step: Int?, stay: format.Flat<StayView> }
 
-fn reply_for(was: Farm, farm: Farm, steps: [Step]) -> RevisionReply {
+fn reply_for(was: Farm, farm: Farm, steps: [Step], is_dry_run: Bool) -> RevisionReply {
   var stays = List<RevisedStay>()
   for (id, stay) in farm.stays.all_by(it => it.leave).from(farm.today).to_list() {
     if was.stays.get(id) == stay { continue }
     step = revisions.step_that_adds(steps, id)
-    stays.push(RevisedStay { id, step, stay: format.Flat(StayView.of(stay, farm.today)) })
+    stays.push(RevisedStay {
+      id: if is_dry_run and step is not none { none } else { id },
+      step,
+      stay: format.Flat(StayView.of(stay, farm.today)),
+    })
   }
 
   canceled = steps.filter_map(step => if step is :cancel_stay(id) { some(copy id) } else { none })

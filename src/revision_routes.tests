@@ -1,5 +1,5 @@
 import server/scenarios { day, move_clock }
-import ./rotation { add, as_planned, cancel, hold, send, step, with_rotation }
+import ./rotation { add, as_planned, cancel, dry_run, hold, send, step, with_rotation }
 import ./scene { grazier, manager }
 
 with scenarios
@@ -11,7 +11,11 @@ fn cover(paddock: Str) -> Text {
 test "a hold moves the whole rotation, and the opposite one puts it back" {
   with_rotation(ids => {
     move_clock(day)
+    tried = dry_run([hold(ids.a, 1)])
+    expect ids.saved() == as_planned
+
     held = send([hold(ids.a, 1)])
+    expect tried.status() == 200 and tried.body == held.body
     expect ids.stays_in(held) == "A 1-4, B 4-6, C 6-8, D 8-10" and held.json_at("canceled") == "[]"
     for i, id in [ids.a, ids.b, ids.c, ids.d] {
       expect held.json_at("stays.{i}") == grazier().get("/stays/{id}").body
@@ -83,7 +87,7 @@ test "the manager sends a low measurement with the changes that it forces" {
     expect refused.text_at("error") == "short_of_cover" and ids.stay_at(refused, "stay") == "D 6-8"
     expect refused.text_at("shortfall.kg_per_ha") == "200.0" and cover(ids.north) == "2750.0"
 
-    expect send(steps).status() == 403
+    expect send(steps).status() == 403 and dry_run(steps).status() == 403
     expect ids.stays_in(send(steps, manager())) == "A 1-2, B 2-4, C 4-6, D 6-7"
     expect cover(ids.north) == "1600.0" and cover(ids.south) == "3050.0"
   })
@@ -156,5 +160,26 @@ test "an added stay is known by its step, and a later hold moves it" {
     expect accepted.json_at("canceled") == json.encode([ids.d])
 
     expect send([cancel(ids.c), cancel(ids.b)]).json_at("canceled") == json.encode([ids.c, ids.b])
+  })
+}
+
+test "a dry run gives an added stay no id, and reserves neither its place nor the key" {
+  with_rotation(ids => {
+    steps = [add(ids.cows, ids.south, 9, 11), hold(ids.a, 1)]
+    caller = grazier().with_header("idempotency-key", "key-1")
+    tried = dry_run(steps, caller)
+    made = send(steps, caller)
+    expect tried.body == made.body.replace("\"id\":{made.json_at("stays.4.id")},", "")
+    expect ids.saved() == "A 1-4, B 4-6, C 6-8, D 8-10, other 10-12"
+    expect dry_run(steps, caller).text_at("error") == "key_reused"
+  })
+}
+
+test "a dry run or a refusal under a clock that's ahead locks no days" {
+  with_rotation(ids => {
+    move_clock(day * 5)
+    expect dry_run([cancel(ids.d)]).status() == 200 and send([hold(ids.d, 9)]).status() == 409
+    move_clock(day * -5)
+    expect send([cancel(ids.a)]).status() == 200
   })
 }

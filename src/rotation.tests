@@ -59,6 +59,10 @@ pub fn send(steps: [Text], caller: TestClient = grazier()) -> Reply {
   caller.post("/revisions", "\{\"steps\":[{steps.join(",")}]}")
 }
 
+pub fn dry_run(steps: [Text], caller: TestClient = grazier()) -> Reply {
+  caller.post("/revisions", "\{\"dry_run\":true,\"steps\":[{steps.join(",")}]}")
+}
+
 // `fields` are JSON members, such as `"size":40`.
 pub fn step(kind: Str, id: Str, fields: Str) -> Text {
   "\{\"do\":\"{kind}\",\"id\":\"{id}\",{fields}}"
