@@ -247,7 +247,7 @@ pub fn Model.propose(edit self, edit rng: Rng, new_id: Str) -> Edit {
 }
 
 // Now and then it's an id that nothing has.
-fn pick(edit rng: Rng, ids: [Text]) -> Text {
+pub fn pick(edit rng: Rng, ids: [Text]) -> Text {
   if ids.is_empty() or rng.below(20) == 0 { "missing" } else { ids[rng.below(ids.size)] }
 }
 
@@ -369,11 +369,11 @@ pub fn Mob.row(self) -> Herd {
   Herd { name: @name, size: @size, intake_kg_per_head: KgPerHead.units(@intake) }
 }
 
-fn rows(farm: Farm) -> Text {
+pub fn rows(farm: Farm) -> Text {
   "{farm.today} {farm.paddocks.all().to_list()} {farm.herds.all().to_list()} {farm.stays.all().to_list()}"
 }
 
-fn Model.as_farm(self) -> Farm {
+pub fn Model.as_farm(self) -> Farm {
   var farm = Farm { today: march(@today) }
   for id, field in @fields { farm.paddocks.insert(id, field.row()) }
   for id, mob in @mobs { farm.herds.insert(id, mob.row()) }

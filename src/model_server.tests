@@ -6,12 +6,27 @@ import server/scenarios { Reply, day, kill, move_clock, start }
 import ./edits { Edit, NewStay, Refusal, StayChanges }
 import ./main
 import ./model as plain { Model, summary }
+import ./model_revisions { Proposal }
+import ./revisions { Step }
+import ./rotation
 import ./samples { march }
 import ./scene { grazier, manager }
 import ./units { KgPerHectare }
 
 // The server chooses its own ids, and this has them under the model's.
 type Client { ids: Map<Text, Text> = Map() }
+
+fn Client.set_up() -> Client {
+  ids = scene.set_up_farm()
+  Client {
+    ids: Map.of_pairs([
+      ("north", ids.north),
+      ("south", ids.south),
+      ("cows", ids.cows),
+      ("steers", ids.steers),
+    ]),
+  }
+}
 
 fn Client.id(self, model_id: Str) -> Text { @ids.get(model_id) else model_id }
 
@@ -83,16 +98,7 @@ fn Client.expect_to_read(self, model: Model) {
 test "the server accepts, refuses and shows just what the model does" (seed: u32) with scenarios {
   set_time_limit(120s)
   scenarios.run(main.main, settings: scene.tokens, () => {
-    ids = scene.set_up_farm()
-    var client = Client {
-      ids: Map.of_pairs([
-        ("north", ids.north),
-        ("south", ids.south),
-        ("cows", ids.cows),
-        ("steers", ids.steers),
-      ]),
-    }
-
+    var client = Client.set_up()
     var rng = random.new(seed), model = Model.sample(today: 1)
     for step in 0..50 {
       if rng.below(4) == 0 {
@@ -126,5 +132,91 @@ test "the server accepts, refuses and shows just what the model does" (seed: u32
 
       client.expect_to_read(model)
     }
+  })
+}
+
+fn Client.step_json(self, step: Step) -> Text {
+  match step {
+    :add_stay(_, new) => {
+      stay = NewStay { ..new, herd: @id(new.herd), paddock: @id(new.paddock) }
+      json.encode(stay).replace("\{", `{"do":"add_stay",`)
+    }
+    :shift_stay(id, changes) => @step_on(id, "shift_stay", json.encode(StayChanges {
+      ..changes,
+      paddock: changes.paddock.map(to => @id(to)),
+    }))
+    :cancel_stay(id) => rotation.cancel(@id(id))
+    :change_herd(id, changes) => @step_on(id, "change_herd", json.encode(changes))
+    :change_paddock(id, changes) => @step_on(id, "change_paddock", json.encode(changes))
+    :hold(id, hold) => @step_on(id, "hold", json.encode(hold))
+  }
+}
+
+fn Client.step_on(self, id: Str, kind: Str, object: Str) -> Text {
+  rotation.step(kind, @id(id), members(object)).replace(",}", "}")
+}
+
+// Checks an accepted revision's two lists, and learns the ids of the stays that it added.
+fn Client.read_revision(edit self, reply: Reply, was: Model, proposal: Proposal) {
+  var listed = List<Text>()
+  for i in 0..reply.int_at("stays.size") {
+    listed.push(reply.text_at("stays.{i}.id"))
+    if reply.json_at("stays.{i}").contains(`"step"`) {
+      :add_stay(id, _) = proposal.steps[reply.int_at("stays.{i}.step") - 1]
+        else panic("only an added stay has a step")
+      @ids[id] = listed[i]
+    }
+  }
+
+  var leaving = Map<Text, Int>()
+  for id, booking in proposal.plan.bookings {
+    if was.bookings.get(id) == booking { continue }
+    leaving[@id(id)] = booking.leave
+    fields = scene.stay(@id(booking.herd), @id(booking.field), booking.arrive, booking.leave)
+    expect listed.find(@id(id)) is some(i) and reply.json_at("stays.{i}").contains(members(fields))
+  }
+
+  expect listed.size == leaving.size and listed.map(id => leaving[id]).is_sorted()
+
+  canceled =
+    proposal.steps.filter_map(step => if step is :cancel_stay(id) { some(@id(id)) } else { none })
+  expect reply.json_at("canceled") == json.encode(canceled)
+}
+
+test "the server revises the plan, or tries to, just as the model does" (seed: u32) with scenarios {
+  set_time_limit(120s)
+  scenarios.run(main.main, settings: scene.tokens, () => {
+    var client = Client.set_up()
+    var rng = random.new(seed), model = Model.sample(today: 1)
+    for turn in 0..40 {
+      if rng.below(4) == 0 {
+        days = 1 + rng.below(4)
+        model.wait(days)
+        move_clock(day * days)
+      }
+
+      proposal = model_revisions.propose(model, edit rng, "new{turn}")
+      steps = proposal.steps.map(step => client.step_json(step))
+      tried = rotation.dry_run(steps, manager())
+      client.expect_to_read(model)
+
+      reply = rotation.send(steps, manager())
+      adds_a_stay = reply.status() == 200 and proposal.steps.any(step => step is :add_stay(_, _))
+      expect tried.status() == reply.status() and (tried.body == reply.body) != adds_a_stay
+      if proposal.forbidden is some(number) {
+        expect Refusal.from_name(reply.text_at("error"))?.status == reply.status()
+        expect reply.int_at("step") == number
+      } else if proposal.plan.problems().is_empty() {
+        expect reply.status() == 200
+        client.read_revision(reply, model, proposal)
+        model = proposal.plan
+      } else {
+        expect reply.status() == 409 and proposal.plan.problems().has(summary(reply.body))
+      }
+    }
+
+    kill()
+    start([])
+    client.expect_to_read(model)
   })
 }
