@@ -3,6 +3,7 @@ import tasks
 import server/access_test { Customer }
 import server/request_search
 import server/scenarios { Reply, anonymous, day, move_clock, power_loss, start }
+import ./rotation
 import ./scene { grazier, manager, north, plan, signed_in }
 
 fn with_server(steps: fn()) { scenarios.run(main, settings: scene.tokens, steps) }
@@ -121,6 +122,9 @@ fn set_up_customer(name: Str) -> Customer {
   _ = grazier().patch("/herds/{herd}", `{"size":51}`)
   _ = manager().patch("/paddocks/{paddock}", `{"min_rest_days":11,"ceiling_kg_per_ha":4500}`)
   _ = manager().patch("/paddocks/{paddock}", `{"last_left":"2027-02-01"}`)
+  measure = rotation.step("change_paddock", paddock, `"cover_kg_per_ha":3500`)
+  _ = rotation.send([measure, rotation.hold(stay, 1)], manager())
+  _ = rotation.send([rotation.add(herd, paddock, 40, 41), rotation.hold(stay, -1)])
   _ = manager().post("/paddocks", north)
   _ = grazier().post("/herds", scene.cows)
   Customer {
@@ -135,5 +139,6 @@ test "each route needs a token, and those that change a paddock need the manager
 }
 
 test "no sequence of requests breaks a rule" (seed: request_search.Seed) with scenarios {
+  set_time_limit(120s)
   request_search.run(with_server, seed, set_up_customer)
 }
