@@ -32,6 +32,7 @@ fn main() {
   time_zone = calendar.zone_from_settings()
   http_config = http.Config {
     max_body: 65_536,
+    max_kept_response: 4 << 20,  // so that a revision of every stay can be answered again
     staff_role: access.manager_role,
     logged_params: ["id"],
   }

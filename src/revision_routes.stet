@@ -14,7 +14,11 @@ import ./revisions { Hold, RefusedStep, Step }
 import ./state { database }
 import ./stay_routes { StayView }
 
-pub fn add_routes(edit router: http.Router<Text>) { router.write("POST /revisions", revise) }
+pub fn add_routes(edit router: http.Router<Text>) {
+  // The longest 200 steps take about 300 KB, and a revision may save every stay.
+  limits = http.Options { max_body: 1 << 20, cpu: 10s }
+  router.with(limits, group => group.write("POST /revisions", revise))
+}
 
 data Revision is Json { steps: AskedSteps, dry_run: Bool = false }
 

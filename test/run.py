@@ -3,6 +3,7 @@
 
 Usage: PROGRAM=path PORT=number run.py [PADDOCKS HERDS STAYS], in an empty folder.
 The default is a large real farm, whose five herds move every day for a year.
+It ends with the largest revisions, on a plan in which one herd has all 10,000 stays.
 """
 import http.client
 import json
@@ -28,10 +29,12 @@ def start(zone):
     return server
 
 
-def send(method, route, body=None, token=GRAZIER, **parts):
+def send(method, route, body=None, token=GRAZIER, key=None, **parts):
     began = time.monotonic()
     connection = http.client.HTTPConnection("127.0.0.1", int(os.environ["PORT"]), timeout=60)
     headers = {"authorization": f"Bearer {token}", "content-type": "application/json"}
+    if key:
+        headers["idempotency-key"] = key
     connection.request(method, route.format(**parts), body and json.dumps(body, default=str), headers)
     response = connection.getresponse()
     reply = json.loads(response.read() or "null")
@@ -93,6 +96,30 @@ def try_each_route(last):
     assert statuses == [201] + [409] * 15, statuses
 
 
+def revise(steps, dry_run=False, **options):
+    return expect(200, "POST", "/revisions", dict(steps=steps, dry_run=dry_run), **options)
+
+
+def try_largest_revisions(stays):
+    paddocks = [paddock["id"] for paddock in expect(200, "GET", "/paddocks")["paddocks"]]
+    first_day = date.fromisoformat(stays[0]["arrive"])
+    steps = [dict(do="cancel_stay", id=stay["id"]) for stay in stays]
+    steps += [dict(do="add_stay", herd=stays[0]["herd"], paddock=paddocks[i % len(paddocks)],
+                   arrive=first_day + timedelta(i), leave=first_day + timedelta(i + 1)) for i in range(10_000)]
+    for at in range(0, len(steps), 200):
+        revise(steps[at:at + 200])
+
+    # The most work, and the longest reply: every step moves every stay.
+    holds = [dict(do="hold", id=all_stays()[0]["id"], days=365)] * 200
+    tried = revise(holds, dry_run=True)
+    assert revise(holds, key="holds") == tried and revise(holds, key="holds") == tried
+    assert tried["stays"] == all_stays()
+    assert tried["stays"][-1]["leave"] == str(first_day + timedelta(10_000 + 200 * 365))
+
+    # The longest request: JSON's escapes take 12 bytes for each of these characters.
+    revise([dict(PADDOCK, do="change_paddock", id=paddocks[0], name="🐄" * 100)] * 200, token=MANAGER)
+
+
 def main():
     paddock_count, herd_count, stay_count = map(int, sys.argv[1:] or (200, 5, 1825))
     server = start("WEST12")
@@ -108,6 +135,7 @@ def main():
         assert all_stays() == before and len(before) == stay_count
         changed = expect(200, "PATCH", "/paddocks/{id}", dict(name="Top"), MANAGER, id=before[0]["paddock"])
         assert changed["cover_kg_per_ha"] > PADDOCK["cover_kg_per_ha"]
+        try_largest_revisions(before)
         server.terminate()
         assert server.wait(20) == 0, "the server didn't stop cleanly"
     finally:
