@@ -42,7 +42,8 @@ pub fn Stay.status(self, today: Date) -> Status {
 pub data StayIndexes {
   paddock: store.Index<(Text, Int)>,
   herd: store.Index<(Text, Int)>,
-  leave: store.Index<Date>,
+  leave: store.Index<Date>,     // Its keys are in the cursors that clients hold.
+  leave_day: store.Index<Int>,  // A proof knows the order of these keys, and not that of dates.
 }
 
 pub StayIndexes is store.Indexes<Text, Stay> {
@@ -50,6 +51,7 @@ pub StayIndexes is store.Indexes<Text, Stay> {
     @paddock.add((stay.paddock, stay.leave.day_number()))
     @herd.add((stay.herd, stay.leave.day_number()))
     @leave.add(stay.leave)
+    @leave_day.add(stay.leave.day_number())
   }
 }
 
@@ -88,6 +90,23 @@ pub fn Farm.has_stays_in(self, paddock: Str) -> Bool {
   claim result == soundness.has_stays_in(self, paddock)
 
   @stays.all_by(it => it.paddock).under(paddock).first() is not none
+}
+
+// Returns the stays that aren't over, in order of leaving.
+pub fn Farm.stays_ahead(self) -> List<(Text, Stay)> {
+  claim every (id, stay) in result { @stays.row(id) == stay and stay.leave >= @today }
+  claim every id: Text {
+    if @stays.row(id) is some(stay) and stay.leave >= @today {
+      any row in result { row.0 == id }
+    }
+  }
+
+  rows = @stays.all_by(it => it.leave_day).from(@today.day_number()).to_list()
+  prove every id: Text {
+    if @stays.row(id) is some(stay) and stay.leave >= @today { rows.map(row => row.0).has(id) }
+  }
+
+  rows
 }
 
 // These two return the stays that end on `since` or later, in order of leaving.

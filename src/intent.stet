@@ -2,7 +2,7 @@
 // themselves. The only code that it shares with the edits is the count of stays ahead, which a
 // proof can't follow.
 import time { Date }
-import ./edits { Edit, PaddockChanges, Refusal }
+import ./edits { Edit, NewStay, PaddockChanges, Refusal, StayChanges }
 import ./farm { Farm, Herd, Paddock, Stay }
 import ./soundness
 
@@ -22,7 +22,7 @@ pub spec fn is_edited(farm: Farm, change: Edit, clock: Date, edited: Farm) -> Bo
 }
 
 // Each of these three says what the row with this id has to be after the edit.
-spec fn is_herd(old_row: Herd?, change: Edit, id: Text, row: Herd?) -> Bool {
+pub spec fn is_herd(old_row: Herd?, change: Edit, id: Text, row: Herd?) -> Bool {
   match change {
     :add_herd(target, herd) if target == id => old_row is none and row == herd
     :change_herd(target, asked) if target == id => old_row is some(was)
@@ -35,7 +35,7 @@ spec fn is_herd(old_row: Herd?, change: Edit, id: Text, row: Herd?) -> Bool {
   }
 }
 
-spec fn is_stay(old_row: Stay?, change: Edit, id: Text, row: Stay?) -> Bool {
+pub spec fn is_stay(old_row: Stay?, change: Edit, id: Text, row: Stay?) -> Bool {
   match change {
     :add_stay(target, asked) if target == id => old_row is none
       and row is some(stay)
@@ -54,7 +54,7 @@ spec fn is_stay(old_row: Stay?, change: Edit, id: Text, row: Stay?) -> Bool {
   }
 }
 
-spec fn is_paddock(farm: Farm, change: Edit, id: Text, today: Date, row: Paddock?) -> Bool {
+pub spec fn is_paddock(farm: Farm, change: Edit, id: Text, today: Date, row: Paddock?) -> Bool {
   old_row = farm.paddocks.row(id)
   match change {
     :add_paddock(target, paddock) if target == id => old_row is none and row == paddock
@@ -78,8 +78,8 @@ pub spec fn is_changed(was: Paddock, grass: Int, asked: PaddockChanges, paddock:
     and terms.min_rest_days == (asked.min_rest_days else old_terms.min_rest_days)
     and terms.residual_kg_per_ha == (asked.residual_kg_per_ha else old_terms.residual_kg_per_ha)
     and terms.last_left == (asked.last_left else old_terms.last_left)
-    and (paddock.corrections == was.corrections)
-      == (asked.cover_kg_per_ha is none and area == old_area)
+    and paddock.corrections - was.corrections
+      == (if asked.cover_kg_per_ha is none and area == old_area { 0 } else { 1 })
     and if asked.cover_kg_per_ha is some(cover) {
       paddock.grass == area * cover.units
     } else {
@@ -112,37 +112,58 @@ pub spec fn has_reason(farm: Farm, change: Edit, today: Date, refusal: Refusal) 
       :has_stays => soundness.has_stays_of(farm, id)
       else => false
     }
-    :add_stay(_, asked) => match refusal {
-      :unknown_herd => farm.herds.row(asked.herd) is none
-      :unknown_paddock => farm.paddocks.row(asked.paddock) is none
-      :no_days => asked.leave <= asked.arrive
-      :in_the_past => asked.arrive < today
-      :too_many_stays => edits.count_stays_ahead(farm.stays, today) >= 10_000
-      else => false
-    }
-    :shift_stay(id, asked) => {
-      was = farm.stays.row(id) else return refusal is :not_found
-      paddock = asked.paddock else was.paddock
-      (arrive, leave) = (asked.arrive else was.arrive, asked.leave else was.leave)
-      match refusal {
-        :unknown_herd => farm.herds.row(was.herd) is none
-        :unknown_paddock => farm.paddocks.row(paddock) is none
-        :no_days => leave <= arrive
-        :in_the_past => leave < today or arrive < today <= was.arrive
-        :stay_under_way =>
-          was.arrive < today <= was.leave and (arrive != was.arrive or paddock != was.paddock)
-        :stay_over => was.leave < today
-        else => false
-      }
-    }
-    :cancel_stay(id) => {
-      stay = farm.stays.row(id) else return refusal is :not_found
-      match refusal {
-        :stay_under_way => stay.arrive < today <= stay.leave
-        :stay_over => stay.leave < today
-        else => false
-      }
-    }
+    :add_stay(_, asked) =>
+      cannot_add(farm, asked, edits.count_stays_ahead(farm.stays, today), today, refusal)
+    :shift_stay(id, asked) => cannot_shift(farm, farm.stays.row(id), asked, today, refusal)
+    :cancel_stay(id) => cannot_cancel(farm.stays.row(id), today, refusal)
+  }
+}
+
+pub spec fn cannot_add(
+  farm: Farm,
+  asked: NewStay,
+  stays_ahead: Int,
+  today: Date,
+  refusal: Refusal,
+) -> Bool {
+  match refusal {
+    :unknown_herd => farm.herds.row(asked.herd) is none
+    :unknown_paddock => farm.paddocks.row(asked.paddock) is none
+    :no_days => asked.leave <= asked.arrive
+    :in_the_past => asked.arrive < today
+    :too_many_stays => stays_ahead >= 10_000
+    else => false
+  }
+}
+
+pub spec fn cannot_shift(
+  farm: Farm,
+  row: Stay?,
+  asked: StayChanges,
+  today: Date,
+  refusal: Refusal,
+) -> Bool {
+  was = row else return refusal is :not_found
+  paddock = asked.paddock else was.paddock
+  (arrive, leave) = (asked.arrive else was.arrive, asked.leave else was.leave)
+  match refusal {
+    :unknown_herd => farm.herds.row(was.herd) is none
+    :unknown_paddock => farm.paddocks.row(paddock) is none
+    :no_days => leave <= arrive
+    :in_the_past => leave < today or arrive < today <= was.arrive
+    :stay_under_way =>
+      was.arrive < today <= was.leave and (arrive != was.arrive or paddock != was.paddock)
+    :stay_over => was.leave < today
+    else => false
+  }
+}
+
+pub spec fn cannot_cancel(row: Stay?, today: Date, refusal: Refusal) -> Bool {
+  stay = row else return refusal is :not_found
+  match refusal {
+    :stay_under_way => stay.arrive < today <= stay.leave
+    :stay_over => stay.leave < today
+    else => false
   }
 }
 

@@ -4,6 +4,7 @@ import time { Date }
 import server/http { Response }
 import ./edits { Refusal, Unsound }
 import ./farm { Conflict, Farm }
+import ./revision_intent
 import ./revisions { Step }
 import ./schedule { Breach, Visit }
 import ./soundness
@@ -140,6 +141,7 @@ spec fn tells_cover(reply: ConflictReply, origins: Origins, proposed: Farm, id: 
 spec fn names(named: NamedStay, origins: Origins, proposed: Farm, id: Text) -> Bool {
   proposed.stays.row(id) is some(stay)
     and (if origins.saved.stays.row(id) is none { named.id is none } else { named.id == id })
+    and revision_intent.is_step_of(origins.steps, id, named.step)
     and named.herd == stay.herd
     and named.paddock == stay.paddock
     and named.arrive == stay.arrive

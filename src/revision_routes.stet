@@ -78,7 +78,7 @@ data RevisedStay { id: Text?, step: Int?, stay: format.Flat<StayView> }
 
 fn reply_for(was: Farm, farm: Farm, steps: [Step], is_dry_run: Bool) -> RevisionReply {
   var stays = List<RevisedStay>()
-  for (id, stay) in farm.stays.all_by(it => it.leave).from(farm.today).to_list() {
+  for (id, stay) in farm.stays_ahead() {
     if was.stays.get(id) == stay { continue }
     step = revisions.step_that_adds(steps, id)
     stays.push(RevisedStay {
