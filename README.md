@@ -39,12 +39,39 @@ The last is refused with 409, since 60 head would eat too much:
 | `POST /herds`, `PATCH /herds/:id` | Either | `name`, `size`, `intake_kg_per_head` (a day) |
 | `POST /stays`, `PATCH /stays/:id` | Either | `herd` (POST only), `paddock`, `arrive`, `leave` |
 | `DELETE /herds/:id`, `DELETE /stays/:id` | Either | |
+| `POST /revisions` | Either, but only the manager may change a paddock | `steps`, and optionally `dry_run` |
 | `GET /paddocks`, `GET /herds`, and `/:id` under these and `/stays` | Either | |
 | `GET /stays` | Either | Optionally `herd`, `paddock`, `from` (the earliest day of leaving, by default today), `limit` (up to 1,000) and `cursor` (the last page's `next`) |
 | `GET /paddocks/:id/grass` | Either | Optionally `from` (today or later) and `days` (30, or up to 366) |
 | `GET /healthz` | Anyone | |
 
 A PATCH changes only the fields that it sends. A write that repeats an `idempotency-key` header within 24 hours isn't made twice. Besides `short_of_cover`, a plan can be refused as `short_of_rest`, `paddock_occupied` or `herd_double_booked`, which give the shortfall in `days`, and the `other_stay`. If the rest is counted from the paddock's `last_left`, the reply has that in place of `other_stay`.
+
+## Revising the plan in one go
+
+A revision makes 1 to 200 steps as one edit, which is saved whole or not at all. This keeps a herd in its paddock one more day, and puts off each of its later stays by a day:
+
+    curl 127.0.0.1:8080/revisions -H "$grazier" --json '{"steps": [{"do": "hold", "id": "STAY", "days": 1}]}'
+
+North, above, hasn't the grass for a tenth day of 50 cows, so for their stay that's refused. It's accepted along with a smaller herd:
+
+    curl 127.0.0.1:8080/revisions -H "$grazier" --json '{"steps": [{"do": "hold", "id": "STAY", "days": 1}, {"do": "change_herd", "id": "HERD", "size": 45}]}'
+
+    {"stays": [{"id": "…", "herd": "…", "paddock": "…", "arrive": "2035-04-01", "leave": "2035-04-11", "status": "planned"}],
+     "canceled": []}
+
+| A step's `do` | Takes |
+|-|-|
+| `add_stay` | The fields of `POST /stays` |
+| `shift_stay`, `change_herd`, `change_paddock` | `id`, and the fields of that PATCH |
+| `cancel_stay` | `id` |
+| `hold` | A stay's `id`, `days` (-365 to 365, but not 0), and optionally `until` |
+
+- **A hold** moves the stay's leaving by `days`, and both dates of each later stay of the same herd, except those that were to arrive on `until` or after it. A date that's pushed past the year 9999 gets 400 `out_of_range`.
+- **Steps apply in order.** A malformed request gets 400, and otherwise a grazier's that has a `change_paddock` gets 403. Then the first step that's refused gives the status and error of its single edit, with its number from 1 as `step`.
+- **Overlap, rest and cover are judged only on the final plan.** In such a refusal, a stay that the revision would add has `step` in place of `id`.
+- **The reply's** `stays` are those that were added or end up different, in order of leaving, and an added one also has `step`. `canceled` has the canceled ids, in step order.
+- **With `"dry_run": true`,** the status and reply are the same, except that added stays have no `id`. Nothing is saved or reserved.
 
 ## Growth, rest and the past
 
@@ -81,16 +108,23 @@ Every edit since the backup is lost, and has to be entered again. The data that 
 **Proved of every route,** starting from a new farm:
 - No route can save a plan in which a stay that begins today or later lacks its rest, from an earlier stay or from `last_left`, a stay with grazing still to come leaves less than the residual cover, or two stays that aren't over share a day and a paddock or a herd. Every stay has its herd and its paddock.
 - Each edit is saved with the clock's date in the farm's time zone, or with the last edit's if that's later. This is exact, with no day allowed either way. No route changes where a herd was before that date, so none can rewrite the days since the last edit.
-- No change to a herd or a stay alters what has been eaten: each paddock is saved with the grass that the old plan projected for that morning.
+- No change to a herd or a stay alters what has been eaten: each paddock is saved with the grass that the old plan projected for that morning, unless the same change records that the manager measured or resized it.
 - A grazier's request adds, removes and changes no paddock, except to save that same grass. So only the manager sets `last_left`, and no route sets it to a day after today.
 
 The store also checks these on every change as the server runs, and it's proved that those checks pass every edit that a route accepts.
 
-**Proved of each edit:**
+**Proved of each single edit:**
 - An edit that's accepted does what was asked, and changes no other field or row, except to bring the grass up to the new day. A paddock's grass differs from what was projected only if the edit measures or resizes it. So setting `last_left` changes no stay and no grass, and no edit sets it unasked.
 - An edit is refused just when the plan that it asks for breaks a limit, or when it's for a herd, paddock or stay that isn't there, leaves a stay with no days, changes what's locked, gives a `last_left` after today, removes a herd or paddock that has stays, or adds to a full farm. The reason that's given is one that applies. Counting the stays that aren't over, for their limit of 10,000, is only tested.
 - An edit that's refused leaves the farm as it was.
 - The JSON that refuses a conflict names stays that really break the limit, and exactly how far: in days of rest, in days of overlap, or in kg and in kg/ha rounded up. A short rest is counted from the later of `last_left` and the previous stay, and the reply has just that one, or the stay on a tie. A refusal for cover never names a stay that has no grazing left.
+
+**Proved of a revision:**
+- It's accepted just when each step is allowed on the plan that the earlier ones left, and the final plan keeps every limit. It then does what its steps ask, and changes nothing else, except to bring the grass up to the new day.
+- If a step is refused, it's the first that isn't allowed, and the reason is one that applies. That a hold gives the held stay's reason first is only tested.
+- A refusal for a conflict is as true of the final plan as a single edit's is, and names an added stay by its step. Any refusal leaves the farm as it was.
+- A paddock for which no step gives a cover or an area has exactly the grass that the old plan projected for this morning.
+- The reply's two lists and dry runs are only tested. So is the store's part: that a revision is saved whole and once, despite other requests, repeats and crashes.
 
 **Proved of the grass:**
 - The grass in the check and in the store is what growing and eating one day at a time gives, to the gram. So are a projection's kg grown and eaten, and the covers in a projection and on a paddock, which are rounded down.
@@ -103,4 +137,4 @@ The store also checks these on every change as the server runs, and it's proved 
 - They take the store library's word for how its tables behave. It doesn't promise that an index lists a stay only once, so the code checks at run time that none comes twice in a row.
 - They're about calls that return, so they don't rule out a panic or a request that runs out of time, which gets an error.
 
-**The rest is only tested.** A plain model goes through generated histories of all nine kinds of edit, with round and uneven numbers. It's compared with the farm's rows, and with the real server over HTTP and across restarts, which covers reading each request, the replies, and the words of a conflict's message. Its farms are small, and its numbers are of everyday size. Other tests cover tokens and roles, time zones, a clock that jumps, the ends of the ranges, a full farm, lists of stays, edits made at the same time, and crashes. test/run.py tries the built server with a large farm, and slow/largest.sh with the largest. test/backup.py makes and restores a backup by running the commands above.
+**The rest is only tested.** A plain model goes through generated histories of all nine kinds of edit, and of revisions with all six kinds of step, with round and uneven numbers. It's compared with the farm's rows, and with the real server over HTTP and across restarts, which covers reading each request, the replies, and the words of a conflict's message. Its farms are small, and its numbers are of everyday size. Other tests cover tokens and roles, time zones, a clock that jumps, the ends of the ranges, a full farm, lists of stays, edits made at the same time, and crashes. test/run.py tries the built server with a large farm and the largest revisions, and slow/largest.sh with the largest farm. test/backup.py makes and restores a backup by running the commands above.
