@@ -1,7 +1,7 @@
 # Notes
 
 ## Open questions about the spec
-None.
+- Should a herd that's removed with its stays lose its past too? The ticket takes "its stays out of the plan", but rule 7 locks the past, and rule 1 counts a paddock's rest from it. So the herd is removed with all its grazing from today on, and the days that it has already grazed stay on record.
 
 ## What must always hold
 1. No herd is planned into a paddock before it has had its minimum rest, counted from both its previous stay and its `last_left`.
@@ -16,6 +16,9 @@ None.
 10. A revision is saved whole or not at all, and nobody ever sees part of one, even during another edit or after a crash. A refusal or a dry run changes nothing.
 11. A revision is accepted just when each step is allowed and the final plan keeps every limit. It then does what its steps ask and nothing else.
 12. A measurement is this morning's cover, whatever comes with it. A paddock that a change neither measures nor resizes has exactly the grass that the old plan projected for this morning.
+13. A herd's removal is saved whole or not at all, even during another edit or after a crash.
+14. No grazing is ever left planned for a herd that has been removed, and no later edit gives it any.
+15. A herd's removal changes no other herd, and no other herd's stay.
 
 ## Other rules that a user would notice
 - Each paddock has its own minimum rest and residual cover.
@@ -38,6 +41,9 @@ None.
 - Covers are shown rounded down to 0.1 kg/ha, and shortfalls rounded up. Past days' grass isn't kept, but past stays are.
 - Days that have passed are taken to have gone as planned. The manager corrects the grass by sending a measured cover.
 - Stays are listed in order of leaving. One whose day of leaving changes between two pages of a list can be on both, or on neither.
-- A herd or a paddock can't be removed while it has any stay, even a past one. Names needn't be unique.
+- A paddock can't be removed while it has any stay, even a past one of a herd that has been removed. Without `with_stays=true`, nor can a herd. Names needn't be unique.
+- `with_stays` is exactly `true` or `false`. An empty one is refused.
+- A removed herd's stay that ends today is shown as `under_way` until tomorrow, and counts toward the limit on stays until then, like any other. Shifting or holding it gets 400 `unknown_herd`.
+- A refusal that names a removed herd's stay gives the name that the herd last had.
 - A name has 1 to 100 characters, an area is 0.01 to 100,000 ha, a cover is at most 100,000 kg/ha, and regrowth at most 1,000 kg/ha a day. A rest is at most 3,650 days. A herd has 1 to 1,000,000 head, and each eats 0.01 to 1,000 kg a day. Areas and intakes have two decimal places, and kg/ha has one.
 - A farm holds 5,000 paddocks, 5,000 herds and 10,000 stays that aren't over.
