@@ -62,6 +62,7 @@ pub data Farm {
   paddocks: store.Table<Text, Paddock> = store.Table(),
   herds: store.Table<Text, Herd> = store.Table(),
   stays: store.Table<Text, Stay, store.InMemory, StayIndexes> = store.Table(),
+  former_herds: store.Table<Text, Herd> = store.Table(),  // removed, but named by past stays
 }
 
 pub Farm is store.Tables
@@ -73,7 +74,7 @@ pub fn Farm.today_at(self, clock: Date) -> Date {
 
 // These two are for an id that a stay holds.
 pub fn Farm.herd(self, id: Str) -> Herd {
-  @herds.get(id) else panic("a herd that has stays is never removed")
+  @herds.get(id) else @former_herds.get(id) else panic("a herd that has stays is never forgotten")
 }
 
 pub fn Farm.paddock(self, id: Str) -> Paddock {
@@ -84,6 +85,11 @@ pub fn Farm.has_stays_of(self, herd: Str) -> Bool {
   claim result == soundness.has_stays_of(self, herd)
 
   @stays.all_by(it => it.herd).under(herd).first() is not none
+}
+
+// Whether the herd is to graze today, or on some later day.
+pub fn Farm.has_grazing_for(self, herd: Str) -> Bool {
+  not @stays_of(herd, @today.day_number() + 1).is_empty()
 }
 
 pub fn Farm.has_stays_in(self, paddock: Str) -> Bool {

@@ -43,7 +43,7 @@ fn has_planned_grass(was: Farm, farm: Farm) -> Bool {
 pub State is saved_state.Stored {
   fn rules(before: State, after: State, edit tx: Tx) {
     // A new table won't compile until it's listed here.
-    Farm { today, paddocks, herds, stays } = after.farm
+    Farm { today, paddocks, herds, stays, former_herds } = after.farm
     was = before.farm
 
     // Anyone's edit may bring the grass up to a new day.
@@ -57,6 +57,7 @@ pub State is saved_state.Stored {
 
     // The manager may measure or resize a paddock in the same change as one of these.
     same_grazing = herds.all_changes(was.herds, (_, _, _) => false)
+      and former_herds.all_changes(was.former_herds, (_, _, _) => false)
       and stays.all_changes(was.stays, (_, _, _) => false)
     same_eaten = grass_as_planned or same_grazing
     tx.guard_rule("a change to a herd or a stay leaves what has been eaten as it was", same_eaten)
@@ -83,18 +84,34 @@ pub State is saved_state.Stored {
 
     tx.guard_rule("last_left is never set to a day after today", left_by_today)
 
+    // A herd that has been removed keeps its stays as a former herd, and gets no new one.
     are_linked = stays.all_new_values(was.stays, stay => stay.herd, id => herds.has(id))
       and stays.all_new_values(was.stays, stay => stay.paddock, id => paddocks.has(id))
       and herds.all_changes(
         was.herds,
-        (id, _, _) => herds.has(id) or not after.farm.has_stays_of(id),
+        (id, _, _) => herds.has(id) or former_herds.has(id) or not after.farm.has_stays_of(id),
       )
+      and former_herds.all_changes(was.former_herds, (id, _, _) => former_herds.has(id))
       and paddocks.all_changes(
         was.paddocks,
         (id, _, _) => paddocks.has(id) or not after.farm.has_stays_in(id),
       )
     kept_links = tx.keeps_rule("every stay has its herd and its paddock", are_linked)
     proved require kept_links
+
+    only_herds_graze = stays.all_changes(was.stays, (_, _, new_row) => {
+      stay = new_row else return true
+      stay.leave <= today or herds.has(stay.herd)
+    })
+
+    none_left_grazing = herds.all_changes(was.herds, (id, _, _) => {
+      herds.has(id) or not after.farm.has_grazing_for(id)
+    })
+
+    tx.guard_rule(
+      "no grazing is planned for a removed herd",
+      only_herds_graze and none_left_grazing,
+    )
 
     // Routes refuse a conflict themselves, and name it. This is for one that forgets to.
     is_sound = are_linked and after.farm.first_conflict() is none
