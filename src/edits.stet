@@ -19,6 +19,7 @@ pub type Edit =
   | add_herd(Text, Herd)
   | change_herd(Text, HerdChanges)
   | remove_herd(Text)
+  | remove_herd_with_stays(Text)
   | add_stay(Text, NewStay)
   | shift_stay(Text, StayChanges)
   | cancel_stay(Text)
@@ -125,6 +126,7 @@ fn make(edit farm: Farm, change: Edit) {
     :add_herd(id, herd) => add_herd(edit farm, id, herd)
     :change_herd(id, changes) => change_herd(edit farm, id, changes)
     :remove_herd(id) => remove_herd(edit farm, id)
+    :remove_herd_with_stays(id) => remove_herd_with_stays(edit farm, id)
     :add_stay(id, stay) => add_stay(edit farm, id, stay)
     :shift_stay(id, changes) => shift_stay(edit farm, id, changes)
     :cancel_stay(id) => cancel_stay(edit farm, id)
@@ -192,6 +194,21 @@ fn remove_herd(edit farm: Farm, id: Str) {
   if not farm.herds.has(id) { fail Refusal.not_found }
   if farm.has_stays_of(id) { fail Refusal.has_stays }
   farm.herds.remove(id)
+}
+
+// The days before today are locked, and paddocks rest from them, so those stay on record.
+fn remove_herd_with_stays(edit farm: Farm, id: Str) {
+  herd = farm.herds.get(id) else fail Refusal.not_found
+  for (stay_id, stay) in farm.stays_of(id, farm.today.day_number()) {
+    if stay.status(farm.today) is :planned {
+      farm.stays.remove(stay_id)
+    } else {
+      farm.stays.put(stay_id, Stay { ..stay, leave: farm.today })
+    }
+  }
+
+  farm.herds.remove(id)
+  if farm.has_stays_of(id) { farm.former_herds.put(id, herd) }
 }
 
 fn add_stay(edit farm: Farm, id: Str, new: NewStay) {

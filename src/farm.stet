@@ -116,7 +116,7 @@ pub fn Farm.stays_ahead(self) -> List<(Text, Stay)> {
 }
 
 // These two return the stays that end on `since` or later, in order of leaving.
-fn Farm.stays_of(self, herd: Str, since: Int) -> List<(Text, Stay)> {
+pub fn Farm.stays_of(self, herd: Str, since: Int) -> List<(Text, Stay)> {
   claim every (id, stay) in result {
     @stays.row(id) == stay and stay.herd == herd and stay.leave.day_number() >= since
   }

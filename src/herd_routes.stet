@@ -5,7 +5,7 @@ import json { Json }
 import server/http { Request, Response }
 import server/verbs { Verbs }
 import ./access { Worker }
-import ./edits { HerdChanges }
+import ./edits { Edit, HerdChanges }
 import ./farm { Farm, Herd }
 import ./saving { save }
 import ./state { database }
@@ -53,8 +53,19 @@ fn change(caller: Worker, request: Request, id: Str, changes: HerdChanges) -> Re
   })
 }
 
-fn remove(caller: Worker, request: Request, id: Str) -> Response {
+// In a query, a Bool would take other spellings too, such as 1.
+type TrueOrFalse = Text where it == "true" or it == "false", "must be true or false"
+
+data Removal is http.Query { with_stays: TrueOrFalse = "false" }
+
+fn remove(caller: Worker, request: Request, id: Str, removal: Removal) -> Response {
+  asked: Edit = if removal.with_stays == "true" {
+    :remove_herd_with_stays(id)
+  } else {
+    :remove_herd(id)
+  }
+
   database.write(request, caller, (state, tx) => {
-    save(edit state, tx, :remove_herd(id), _ => http.empty(204))
+    save(edit state, tx, asked, _ => http.empty(204))
   })
 }

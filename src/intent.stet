@@ -106,7 +106,8 @@ pub spec fn has_reason(farm: Farm, change: Edit, today: Date, refusal: Refusal) 
       else => false
     }
     :add_herd(_, _) => refusal is :too_many_herds and farm.herds.size() >= 5_000
-    :change_herd(id, _) => refusal is :not_found and farm.herds.row(id) is none
+    :change_herd(id, _) | :remove_herd_with_stays(id) =>
+      refusal is :not_found and farm.herds.row(id) is none
     :remove_herd(id) => match refusal {
       :not_found => farm.herds.row(id) is none
       :has_stays => soundness.has_stays_of(farm, id)

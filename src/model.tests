@@ -167,7 +167,7 @@ pub fn Model.forbids(self, proposed: Model, change: Edit) -> Bool {
   is_out_of_reach = match change {
     :add_paddock(_, _) | :add_herd(_, _) | :add_stay(_, _) => false
     :change_paddock(id, _) | :remove_paddock(id) => not @fields.has(id)
-    :change_herd(id, _) | :remove_herd(id) => not @mobs.has(id)
+    :change_herd(id, _) | :remove_herd(id) | :remove_herd_with_stays(id) => not @mobs.has(id)
     :shift_stay(id, _) | :cancel_stay(id) => not @bookings.has(id) or @bookings[id].leave < @today
   }
 

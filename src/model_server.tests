@@ -42,6 +42,7 @@ fn Client.send(edit self, change: Edit) -> Reply {
     :add_herd(_, herd) => grazier().post("/herds", json.encode(herd))
     :change_herd(id, changes) => grazier().patch("/herds/{@id(id)}", json.encode(changes))
     :remove_herd(id) => grazier().delete("/herds/{@id(id)}")
+    :remove_herd_with_stays(id) => grazier().delete("/herds/{@id(id)}?with_stays=true")
     :add_stay(_, stay) => grazier().post("/stays", json.encode(NewStay {
       ..stay,
       herd: @id(stay.herd),
@@ -117,7 +118,7 @@ test "the server accepts, refuses and shows just what the model does" (seed: u32
         expect reply.status() == match change {
           :add_paddock(_, _) | :add_herd(_, _) | :add_stay(_, _) => 201
           :change_paddock(_, _) | :change_herd(_, _) | :shift_stay(_, _) => 200
-          :remove_paddock(_) | :remove_herd(_) | :cancel_stay(_) => 204
+          :remove_paddock(_) | :remove_herd(_) | :remove_herd_with_stays(_) | :cancel_stay(_) => 204
         }
 
         model = proposed

@@ -31,7 +31,7 @@ pub fn with_rotation(steps: fn(Rotation)) {
   })
 }
 
-fn add_paddock(name: Str) -> Text {
+pub fn add_paddock(name: Str) -> Text {
   paddock = scene.north.replace("North", name).replace(`"min_rest_days":10`, `"min_rest_days":4`)
   manager().post("/paddocks", paddock).text_at("id")
 }
@@ -44,7 +44,7 @@ pub fn Rotation.stay_at(self, reply: Reply, path: Str) -> Text {
   "{letter} {day_at(reply, "{path}.arrive")}-{day_at(reply, "{path}.leave")}"
 }
 
-fn day_at(reply: Reply, path: Str) -> Text {
+pub fn day_at(reply: Reply, path: Str) -> Text {
   reply.text_at(path).trim_prefix("2027-03-").trim_prefix("0")
 }
 

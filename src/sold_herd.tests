@@ -1,0 +1,132 @@
+// Removing a herd along with its stays. Days are days of March.
+import server/scenarios { Reply, TestClient, anonymous }
+import ./main
+import ./rotation { add_paddock, day_at }
+import ./samples { march }
+import ./scene { grazier, manager, plan }
+
+with scenarios
+
+data Sale { north: Text, south: Text, cows: Text, heifers: Text, a: Text, b: Text, e: Text }
+
+const as_planned = "Cows, Heifers: A 3-5, B 5-7, E 9-11"
+const without_cows = "Heifers: E 9-11"
+
+// The cows go to North and South, and then the heifers to North. Each needs 4 days of rest.
+fn with_two_herds(steps: fn(Sale)) {
+  scenarios.run(main.main, settings: scene.tokens, () => {
+    (north, south) = (add_paddock("North"), add_paddock("South"))
+    (cows, heifers) = (add_herd("Cows"), add_herd("Heifers"))
+    a = plan(cows, north, 3, 5).text_at("id")
+    b = plan(cows, south, 5, 7).text_at("id")
+    e = plan(heifers, north, 9, 11).text_at("id")
+    steps(Sale { north, south, cows, heifers, a, b, e })
+  })
+}
+
+fn add_herd(name: Str) -> Text {
+  grazier().post("/herds", scene.cows.replace("Cows", name)).text_at("id")
+}
+
+fn remove(herd: Str, caller: TestClient = grazier()) -> Reply {
+  caller.delete("/herds/{herd}?with_stays=true")
+}
+
+// Describes every herd and stay, as `as_planned` does.
+fn Sale.saved(self) -> Text {
+  (herds, stays) = (grazier().get("/herds"), grazier().get("/stays?from={march(1)}"))
+  names = List.filled_by(herds.int_at("herds.size"), i => herds.text_at("herds.{i}.name"))
+  "{names.sorted().join(", ")}: {@stays_in(stays)}"
+}
+
+fn Sale.stays_in(self, reply: Reply) -> Text {
+  letters = Map.of_pairs([(@a, "A"), (@b, "B"), (@e, "E")])
+  stays = List.filled_by(reply.int_at("stays.size"), i => {
+    letter = letters.get(reply.text_at("stays.{i}.id")) else "other"
+    "{letter} {day_at(reply, "stays.{i}.arrive")}-{day_at(reply, "stays.{i}.leave")}"
+  })
+
+  stays.join(", ")
+}
+
+fn projected(paddock: Str, date: Int, field: Str = "morning_kg_per_ha") -> Text {
+  grazier().get("/paddocks/{paddock}/grass?from={march(date)}&days=1").text_at("days.0.{field}")
+}
+
+fn refusal(reply: Reply) -> Text { "{reply.status()} {reply.text_at("error")}" }
+
+test "a removed herd and its planned stays are gone, for single edits and for revisions" {
+  with_two_herds(ids => {
+    expect remove(ids.cows).status() == 204 and ids.saved() == without_cows
+    for id in [ids.a, ids.b] {
+      expect refusal(grazier().get("/stays/{id}")) == "404 not_found"
+    }
+
+    expect_no_cows(ids)
+  })
+}
+
+fn expect_no_cows(ids: Sale) {
+  path = "/herds/{ids.cows}"
+  expect refusal(grazier().get(path)) == "404 not_found"
+  expect refusal(grazier().patch(path, `{"size":40}`)) == "404 not_found"
+  expect refusal(grazier().delete(path)) == "404 not_found"
+  expect refusal(remove(ids.cows)) == "404 not_found"
+  expect refusal(plan(ids.cows, ids.south, 20, 22)) == "400 unknown_herd"
+
+  added = rotation.send([rotation.add(ids.cows, ids.south, 20, 22)])
+  expect refusal(added) == "400 unknown_herd" and added.int_at("step") == 1
+  changed = rotation.send([rotation.step("change_herd", ids.cows, `"size":40`)])
+  expect refusal(changed) == "404 not_found" and changed.int_at("step") == 1
+}
+
+test "the grass that a removed herd would have eaten is back in the projection" {
+  with_two_herds(ids => {
+    expect [9, 11].map(date => projected(ids.north, date)) == ["2800.0", "2300.0"]
+    expect remove(ids.cows, manager()).status() == 204
+    expect [9, 11].map(date => projected(ids.north, date)) == ["3400.0", "2900.0"]
+    expect [3, 4].all(date => projected(ids.north, date, "eaten_kg") == "0.000")
+  })
+}
+
+test "other herds can have a removed herd's days and grass" {
+  with_two_herds(ids => {
+    longer = `{"leave":"2027-03-15"}`
+    occupied = plan(ids.heifers, ids.south, 5, 7)
+    expect refusal(occupied) == "409 paddock_occupied" and occupied.int_at("shortfall.days") == 2
+    short = grazier().patch("/stays/{ids.e}", longer)
+    expect refusal(short) == "409 short_of_cover"
+    expect short.text_at("shortfall.kg_per_ha") == "200.0"
+
+    expect remove(ids.cows).status() == 204
+    expect plan(ids.heifers, ids.south, 5, 7).status() == 201
+    expect grazier().patch("/stays/{ids.e}", longer).status() == 200
+  })
+}
+
+test "a herd's stays go only with a token and with_stays=true" {
+  with_two_herds(ids => {
+    for query in ["", "?with_stays=false"] {
+      expect refusal(grazier().delete("/herds/{ids.cows}{query}")) == "409 has_stays"
+    }
+
+    for value in ["=maybe", "", "=", "=1", "=0", "=on", "=yes", "=TRUE", "=false&with_stays=true"] {
+      expect grazier().delete("/herds/{ids.cows}?with_stays{value}").status() == 400
+    }
+
+    expect remove(ids.cows, anonymous()).status() == 401
+    expect refusal(remove("unknown")) == "404 not_found"
+    expect remove(add_herd("Goats")).status() == 204
+    expect ids.saved() == as_planned
+  })
+}
+
+test "a herd is removed with more stays than a revision could cancel" {
+  with_two_herds(ids => {
+    for i in 0..300 {
+      expect plan(ids.cows, ids.south, 32 + i * 10, 33 + i * 10).status() == 201
+    }
+
+    expect remove(ids.cows).status() == 204 and ids.saved() == without_cows
+  })
+}
