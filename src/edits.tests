@@ -191,3 +191,12 @@ test "a farm holds 5,000 herds" {
   apply(edit farm, :add_herd("last", cows), march(10))
   expect apply(edit farm, :add_herd("extra", cows), march(10)) fails Refusal.too_many_herds
 }
+
+test "a removed herd doesn't count toward the 5,000, though its past is kept" {
+  var farm = tight_plan()
+  for i in 2..5_000 { farm.herds.insert("{i}", cows) }
+  expect outcome(edit farm, :add_herd("goats", cows), today: 11) == "too_many_herds"
+  expect outcome(edit farm, :remove_herd_with_stays("cows"), today: 11) == "ok"
+  expect outcome(edit farm, :add_herd("goats", cows), today: 11) == "ok"
+  expect farm.stays.has("a")
+}

@@ -1,5 +1,5 @@
 // Removing a herd along with its stays. Days are days of March.
-import server/scenarios { Reply, TestClient, anonymous }
+import server/scenarios { Reply, TestClient, anonymous, day, kill, move_clock, start }
 import ./main
 import ./rotation { add_paddock, day_at }
 import ./samples { march }
@@ -128,5 +128,59 @@ test "a herd is removed with more stays than a revision could cancel" {
     }
 
     expect remove(ids.cows).status() == 204 and ids.saved() == without_cows
+  })
+}
+
+test "a removed herd keeps just the days that it has grazed, and the grass that it ate stays eaten" {
+  (today, kept, north_on_the_9th) = each(
+    (3, "", "3400.0"),
+    (4, "A 3-4, ", "3100.0"),
+    (5, "A 3-5, ", "2800.0"),
+    (6, "A 3-5, B 5-6, ", "2800.0"),
+    (8, "A 3-5, B 5-7, ", "2800.0"),
+  )
+
+  with_two_herds(ids => {
+    move_clock(day * (today - 1))
+    covers = grazier().get("/paddocks").body
+    expect remove(ids.cows).status() == 204
+    kill()
+    start([])
+
+    expect ids.saved() == "Heifers: {kept}E 9-11"
+    expect grazier().get("/paddocks").body == covers and projected(ids.north, 9) == north_on_the_9th
+    expect_no_cows(ids)
+  })
+}
+
+test "a paddock still needs its rest after a removed herd" {
+  with_two_herds(ids => {
+    move_clock(day * 3)
+    expect remove(ids.cows).status() == 204
+
+    refused = grazier().patch("/stays/{ids.e}", `{"arrive":"2027-03-07"}`)
+    expect refused.text_at("message")
+      == "The stay of Heifers in North from 2027-03-07 to 2027-03-11 would be 1 day short of rest after that of Cows in North from 2027-03-03 to 2027-03-04."
+    expect grazier().patch("/stays/{ids.e}", `{"arrive":"2027-03-08"}`).status() == 200
+  })
+}
+
+test "a removed herd's last stay can be read, but can't be given more days" {
+  with_two_herds(ids => {
+    move_clock(day * 5)
+    expect remove(ids.cows).status() == 204
+    expect grazier().get("/stays/{ids.b}").text_at("status") == "under_way"
+
+    shift = rotation.step("shift_stay", ids.b, `"leave":"2027-03-07"`)
+    for reply in [
+      grazier().patch("/stays/{ids.b}", `{"leave":"2027-03-07"}`),
+      rotation.send([shift]),
+      rotation.send([rotation.hold(ids.b, 1)]),
+    ] {
+      expect refusal(reply) == "400 unknown_herd"
+    }
+
+    expect refusal(manager().delete("/paddocks/{ids.south}")) == "409 has_stays"
+    expect ids.stays_in(grazier().get("/stays?herd={ids.cows}&from={march(1)}")) == "A 3-5, B 5-6"
   })
 }
