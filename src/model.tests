@@ -32,6 +32,7 @@ pub data Model {
   today: Int,
   fields: Map<Text, Field> = Map(),
   mobs: Map<Text, Mob> = Map(),
+  sold: Map<Text, Mob> = Map(),  // only those that had grazed
   bookings: Map<Text, Booking> = Map(),
 }
 
@@ -71,7 +72,8 @@ pub fn Model.wait(edit self, days: Int) {
 }
 
 fn Model.in_words(self, booking: Booking) -> Text {
-  "{@mobs[booking.herd].name} in {@fields[booking.field].name} from {march(booking.arrive)} to {march(booking.leave)}"
+  mob = @sold.get(booking.herd) else @mobs[booking.herd]
+  "{mob.name} in {@fields[booking.field].name} from {march(booking.arrive)} to {march(booking.leave)}"
 }
 
 fn in_days(count: Int) -> Text {
@@ -160,15 +162,16 @@ fn Model.history(self) -> Set<(Text, Text, Int)> {
   days
 }
 
-// Whether the edit is for a row that isn't there, touches a stay that's over, rewrites the past,
-// says that a paddock was left on a day to come, or leaves a stay with no days, no herd or no
-// paddock.
+// Whether the edit is for a row that isn't there, touches a stay that's over or a sold herd's,
+// rewrites the past, says that a paddock was left on a day to come, or leaves a stay with no days,
+// no herd or no paddock.
 pub fn Model.forbids(self, proposed: Model, change: Edit) -> Bool {
   is_out_of_reach = match change {
     :add_paddock(_, _) | :add_herd(_, _) | :add_stay(_, _) => false
     :change_paddock(id, _) | :remove_paddock(id) => not @fields.has(id)
     :change_herd(id, _) | :remove_herd(id) | :remove_herd_with_stays(id) => not @mobs.has(id)
-    :shift_stay(id, _) | :cancel_stay(id) => not @bookings.has(id) or @bookings[id].leave < @today
+    :shift_stay(id, _) | :cancel_stay(id) =>
+      not @bookings.has(id) or @bookings[id].leave < @today or @sold.has(@bookings[id].herd)
   }
 
   if proposed.fields.any((_, field) => field.last_left is some(left) and left > @today) {
@@ -177,7 +180,7 @@ pub fn Model.forbids(self, proposed: Model, change: Edit) -> Bool {
 
   is_out_of_reach or proposed.history() != @history() or proposed.bookings.any((_, booking) => {
     booking.leave <= booking.arrive
-      or not proposed.mobs.has(booking.herd)
+      or not (proposed.mobs.has(booking.herd) or proposed.sold.has(booking.herd))
       or not proposed.fields.has(booking.field)
   })
 }
@@ -187,7 +190,7 @@ pub fn Model.propose(edit self, edit rng: Rng, new_id: Str) -> Edit {
   field = pick(edit rng, @fields.keys())
   herd = pick(edit rng, @mobs.keys())
   stay = pick(edit rng, @bookings.keys().last_items(5))
-  match rng.below(24) {
+  match rng.below(26) {
     0 => {
       var added = Field { name: new_id }
       _ = added.propose(edit rng, new_id, @today)
@@ -206,7 +209,7 @@ pub fn Model.propose(edit self, edit rng: Rng, new_id: Str) -> Edit {
       _ = @fields.swap_remove(field)
       :remove_paddock(field)
     }
-    8 => {
+    8 | 23 => {
       var added = Mob { name: new_id }
       _ = added.propose(edit rng, new_id)
       @mobs[new_id] = added
@@ -239,11 +242,26 @@ pub fn Model.propose(edit self, edit rng: Rng, new_id: Str) -> Edit {
       if @bookings.has(stay) { @bookings[stay] = shifted }
       :shift_stay(stay, changes)
     }
+    24 => {
+      @sell(herd)
+      :remove_herd_with_stays(herd)
+    }
     else => {
       @bookings.retain((id, _) => id != stay)
       :cancel_stay(stay)
     }
   }
+}
+
+// Each of the herd's bookings loses its days from today on, and goes if it has none left.
+fn Model.sell(edit self, herd: Str) {
+  mob = @mobs.swap_remove(herd) else return
+  for _, edit booking in @bookings {
+    if booking.herd == herd { booking.leave = min(booking.leave, @today) }
+  }
+
+  @bookings.retain((_, booking) => booking.arrive < booking.leave)
+  if @bookings.any((_, booking) => booking.herd == herd) { @sold[herd] = mob }
 }
 
 // Now and then it's an id that nothing has.
@@ -370,13 +388,14 @@ pub fn Mob.row(self) -> Herd {
 }
 
 pub fn rows(farm: Farm) -> Text {
-  "{farm.today} {farm.paddocks.all().to_list()} {farm.herds.all().to_list()} {farm.stays.all().to_list()}"
+  "{farm.today} {farm.paddocks.all().to_list()} {farm.herds.all().to_list()} {farm.stays.all().to_list()} {farm.former_herds.all().to_list()}"
 }
 
 pub fn Model.as_farm(self) -> Farm {
   var farm = Farm { today: march(@today) }
   for id, field in @fields { farm.paddocks.insert(id, field.row()) }
   for id, mob in @mobs { farm.herds.insert(id, mob.row()) }
+  for id, mob in @sold { farm.former_herds.insert(id, mob.row()) }
   for id, booking in @bookings {
     farm.stays.insert(id, Stay {
       herd: booking.herd,
@@ -453,9 +472,10 @@ test "the model's histories reach each outcome of each edit, short of a full far
     ("add_herd", "accepted"),
     ("change_herd", "accepted not_found short_of_cover"),
     ("remove_herd", "accepted not_found has_stays"),
+    ("remove_herd_with_stays", "accepted not_found"),
     ("add_stay", "accepted unknown_herd unknown_paddock no_days in_the_past {conflicts}"),
     ("shift_stay", "accepted not_found unknown_paddock no_days in_the_past {conflicts}"),
-    ("shift_stay", "stay_under_way stay_over"),
+    ("shift_stay", "stay_under_way stay_over unknown_herd"),
     ("cancel_stay", "accepted not_found stay_under_way stay_over"),
   ]
   for (kind, names) in outcomes {
