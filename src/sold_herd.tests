@@ -1,5 +1,6 @@
 // Removing a herd along with its stays. Days are days of March.
-import server/scenarios { Reply, TestClient, anonymous, day, kill, move_clock, start }
+import tasks
+import server/scenarios { Reply, TestClient, anonymous, day, kill, move_clock, power_loss, start }
 import ./main
 import ./rotation { add_paddock, day_at }
 import ./samples { march }
@@ -182,5 +183,48 @@ test "a removed herd's last stay can be read, but can't be given more days" {
 
     expect refusal(manager().delete("/paddocks/{ids.south}")) == "409 has_stays"
     expect ids.stays_in(grazier().get("/stays?herd={ids.cows}&from={march(1)}")) == "A 3-5, B 5-6"
+  })
+}
+
+test "a stay that's added as its herd is removed is either refused or removed with it" {
+  with_two_herds(ids => {
+    replies = simulate(only: [], () => tasks.map_index(3, i => match i {
+      0 => remove(ids.cows, scene.signed_in("gil"))
+      1 => plan(ids.cows, ids.south, 20, 22)
+      else => grazier().get("/stays")
+    }))
+
+    expect replies[0].status() == 204 and ids.saved() == without_cows
+    expect replies[1].status() == 201 or refusal(replies[1]) == "400 unknown_herd"
+    expect ["A 3-5, B 5-7, E 9-11", "A 3-5, B 5-7, E 9-11, other 20-22", "E 9-11"].has(
+      ids.stays_in(replies[2])
+    )
+  })
+}
+
+test "a removal that's repeated under its key gets 204 again, and outlasts a restart" {
+  with_two_herds(ids => {
+    caller = grazier().with_header("idempotency-key", "key-1")
+    expect remove(ids.cows, caller).status() == 204 and remove(ids.cows, caller).status() == 204
+    expect remove(ids.cows).status() == 404
+    kill()
+    start([])
+    expect ids.saved() == without_cows
+  })
+}
+
+test "whatever fails, a removal is saved whole or not at all" {
+  with_two_herds(ids => {
+    move_clock(day * 3)  // so that one stay is ended, and another is canceled
+    caller = grazier().with_header("idempotency-key", "key-1")
+    reply = simulate(() => remove(ids.cows, caller))
+    power_loss()
+    start([])
+
+    removed = "Heifers: A 3-4, E 9-11"
+    saved = ids.saved()
+    expect saved == removed or (saved == as_planned and reply.end is not :status(204))
+    expect remove(ids.cows, caller).status() == 204 and ids.saved() == removed
+    expect projected(ids.north, 9) == "3100.0"
   })
 }
