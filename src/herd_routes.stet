@@ -16,7 +16,9 @@ pub fn add_routes(edit router: http.Router<Text>) {
   router.read("GET /herds/:id", show)
   router.write("POST /herds", add)
   router.write("PATCH /herds/:id", change)
-  router.write("DELETE /herds/:id", remove)
+
+  // One herd may have every stay in the plan.
+  router.with(http.Options { cpu: 10s }, group => group.write("DELETE /herds/:id", remove))
 }
 
 data HerdReply is Json { id: Text, herd: format.Flat<Herd> }

@@ -3,7 +3,8 @@
 
 Usage: PROGRAM=path PORT=number run.py [PADDOCKS HERDS STAYS], in an empty folder.
 The default is a large real farm, whose five herds move every day for a year.
-It ends with the largest revisions, on a plan in which one herd has all 10,000 stays.
+It ends with the largest revisions, on a plan in which one herd has all 10,000 stays,
+and then removes that herd.
 """
 import http.client
 import json
@@ -120,9 +121,17 @@ def try_largest_revisions(stays):
     revise([dict(PADDOCK, do="change_paddock", id=paddocks[0], name="🐄" * 100)] * 200, token=MANAGER)
 
 
+def try_largest_removal():
+    stays = all_stays()
+    assert len(stays) == 10_000
+    expect(204, "DELETE", "/herds/{id}?with_stays=true", id=stays[0]["herd"])
+    expect(404, "GET", "/herds/{id}", id=stays[0]["herd"])
+    assert all_stays() == []
+
+
 def main():
     paddock_count, herd_count, stay_count = map(int, sys.argv[1:] or (200, 5, 1825))
-    server = start("WEST12")
+    server = start("WEST24")
     try:
         fill(paddock_count, herd_count, stay_count)
         try_each_route(all_stays()[-1])
@@ -131,11 +140,17 @@ def main():
         server.wait()
 
         # This zone is a day ahead, so the next edit has to bring every paddock up to a new day.
-        server = start("EAST-12")
+        server = start("UTC0")
         assert all_stays() == before and len(before) == stay_count
         changed = expect(200, "PATCH", "/paddocks/{id}", dict(name="Top"), MANAGER, id=before[0]["paddock"])
         assert changed["cover_kg_per_ha"] > PADDOCK["cover_kg_per_ha"]
         try_largest_revisions(before)
+        server.kill()
+        server.wait()
+
+        # The removal is the first edit of a new day too.
+        server = start("EAST-24")
+        try_largest_removal()
         server.terminate()
         assert server.wait(20) == 0, "the server didn't stop cleanly"
     finally:
