@@ -199,7 +199,16 @@ fn remove_herd(edit farm: Farm, id: Str) {
 // The days before today are locked, and paddocks rest from them, so those stay on record.
 fn remove_herd_with_stays(edit farm: Farm, id: Str) {
   herd = farm.herds.get(id) else fail Refusal.not_found
-  for (stay_id, stay) in farm.stays_of(id, farm.today.day_number()) {
+  stays = farm.stays_of(id, farm.today.day_number())
+  for done, (stay_id, stay) in stays {
+    invariant every i in 0..done {
+      intent.is_cut_off(stays[i].1, farm.today, farm.stays.row(stays[i].0))
+    }
+
+    invariant every key: Text {
+      farm.stays.row(key) == (old farm).stays.row(key) or any i in 0..done { stays[i].0 == key }
+    }
+
     if stay.status(farm.today) is :planned {
       farm.stays.remove(stay_id)
     } else {

@@ -89,6 +89,10 @@ pub fn Farm.has_stays_of(self, herd: Str) -> Bool {
 
 // Whether the herd is to graze today, or on some later day.
 pub fn Farm.has_grazing_for(self, herd: Str) -> Bool {
+  claim result == any id: Text {
+    @stays.row(id)?.herd == herd and soundness.has_grazing_left(self, id)
+  }
+
   not @stays_of(herd, @today.day_number() + 1).is_empty()
 }
 

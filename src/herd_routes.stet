@@ -61,13 +61,9 @@ type TrueOrFalse = Text where it == "true" or it == "false", "must be true or fa
 data Removal is http.Query { with_stays: TrueOrFalse = "false" }
 
 fn remove(caller: Worker, request: Request, id: Str, removal: Removal) -> Response {
-  asked: Edit = if removal.with_stays == "true" {
-    :remove_herd_with_stays(id)
-  } else {
-    :remove_herd(id)
-  }
-
+  with_stays = removal.with_stays == "true"
   database.write(request, caller, (state, tx) => {
+    asked: Edit = if with_stays { :remove_herd_with_stays(id) } else { :remove_herd(id) }
     save(edit state, tx, asked, _ => http.empty(204))
   })
 }

@@ -14,14 +14,15 @@ pub spec fn is_edited(farm: Farm, change: Edit, clock: Date, edited: Farm) -> Bo
       is_herd(farm.herds.row(id), change, id, edited.herds.row(id))
     })
     and (every id: Text {
-      is_stay(farm.stays.row(id), change, id, edited.stays.row(id))
+      is_stay(farm.stays.row(id), change, id, edited.today, edited.stays.row(id))
     })
+    and (every id: Text { is_former_herd(farm, change, id, edited) })
     and every id: Text {
       is_paddock(farm, change, id, edited.today, edited.paddocks.row(id))
     }
 }
 
-// Each of these three says what the row with this id has to be after the edit.
+// Each of these four says what the row with this id has to be after the edit.
 pub spec fn is_herd(old_row: Herd?, change: Edit, id: Text, row: Herd?) -> Bool {
   match change {
     :add_herd(target, herd) if target == id => old_row is none and row == herd
@@ -30,12 +31,21 @@ pub spec fn is_herd(old_row: Herd?, change: Edit, id: Text, row: Herd?) -> Bool 
       and herd.name == (asked.name else was.name)
       and herd.size == (asked.size else was.size)
       and herd.intake_kg_per_head == (asked.intake_kg_per_head else was.intake_kg_per_head)
-    :remove_herd(target) if target == id => row is none
+    :remove_herd(target) | :remove_herd_with_stays(target) if target == id => row is none
     else => row == old_row
   }
 }
 
-pub spec fn is_stay(old_row: Stay?, change: Edit, id: Text, row: Stay?) -> Bool {
+spec fn is_former_herd(farm: Farm, change: Edit, id: Text, edited: Farm) -> Bool {
+  row = edited.former_herds.row(id)
+  match change {
+    :remove_herd_with_stays(target) if target == id and soundness.has_stays_of(edited, id) =>
+      row == farm.herds.row(id)
+    else => row == farm.former_herds.row(id)
+  }
+}
+
+pub spec fn is_stay(old_row: Stay?, change: Edit, id: Text, today: Date, row: Stay?) -> Bool {
   match change {
     :add_stay(target, asked) if target == id => old_row is none
       and row is some(stay)
@@ -50,6 +60,8 @@ pub spec fn is_stay(old_row: Stay?, change: Edit, id: Text, row: Stay?) -> Bool 
       and stay.arrive == (asked.arrive else was.arrive)
       and stay.leave == (asked.leave else was.leave)
     :cancel_stay(target) if target == id => row is none
+    :remove_herd_with_stays(herd) if old_row is some(was) and was.herd == herd =>
+      is_cut_off(was, today, row)
     else => row == old_row
   }
 }
@@ -64,6 +76,16 @@ pub spec fn is_paddock(farm: Farm, change: Edit, id: Text, today: Date, row: Pad
     :remove_paddock(target) if target == id => row is none
     else => soundness.is_carried(farm, id, today, row)
   }
+}
+
+// `row` has all of the stay's days before today, and no others.
+pub spec fn is_cut_off(was: Stay, today: Date, row: Stay?) -> Bool {
+  if was.arrive >= today { return row is none }
+  row is some(stay)
+    and stay.herd == was.herd
+    and stay.paddock == was.paddock
+    and stay.arrive == was.arrive
+    and stay.leave == min(was.leave, today)
 }
 
 // `grass` is what the paddock had this morning. Unless it's measured, its cover stays the same, to

@@ -146,7 +146,7 @@ spec fn names(named: NamedStay, origins: Origins, proposed: Farm, id: Text) -> B
     and named.paddock == stay.paddock
     and named.arrive == stay.arrive
     and named.leave == stay.leave
-    and proposed.herds.row(stay.herd) is some(herd)
+    and soundness.herd_of(proposed, stay) is some(herd)
     and named.herd_name == herd.name
     and proposed.paddocks.row(stay.paddock) is some(paddock)
     and named.paddock_name == paddock.terms.name

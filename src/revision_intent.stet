@@ -67,6 +67,7 @@ pub spec fn stay_in(draft: Draft, id: Text) -> Stay? {
 pub spec fn is_same_plan(draft: Draft, farm: Farm) -> Bool {
   farm.today == draft.farm.today
     and identical(farm.herds, draft.farm.herds)
+    and identical(farm.former_herds, draft.farm.former_herds)
     and identical(farm.paddocks, draft.farm.paddocks)
     and every id: Text { farm.stays.row(id) == stay_in(draft, id) }
 }
@@ -90,11 +91,12 @@ pub spec fn is_edited(before: Draft, change: Edit, after: Draft) -> Bool {
   (was, farm) = (before.farm, after.farm)
   farm.today == was.today
     and identical(farm.stays, was.stays)
+    and identical(farm.former_herds, was.former_herds)
     and (every id: Text {
       intent.is_herd(was.herds.row(id), change, id, farm.herds.row(id))
     })
     and (every id: Text {
-      intent.is_stay(before.ahead.get(id), change, id, after.ahead.get(id))
+      intent.is_stay(before.ahead.get(id), change, id, was.today, after.ahead.get(id))
     })
     and every id: Text {
       intent.is_paddock(was, change, id, was.today, farm.paddocks.row(id))
@@ -238,6 +240,7 @@ pub spec fn measures_or_resizes(step: Step, id: Text) -> Bool {
 pub spec fn keeps_stays(start: Farm, draft: Draft) -> Bool {
   draft.farm.today == start.today
     and identical(draft.farm.stays, start.stays)
+    and identical(draft.farm.former_herds, start.former_herds)
     and (every id: Text {
       (draft.farm.herds.row(id) is none) == (start.herds.row(id) is none)
     })
@@ -250,7 +253,7 @@ pub spec fn keeps_stays(start: Farm, draft: Draft) -> Bool {
 pub spec fn keeps_stay(start: Farm, old_row: Stay?, row: Stay?) -> Bool {
   has_same_past(old_row, row, start.today)
     and if row is some(stay) {
-      (old_row?.herd == stay.herd or start.herds.row(stay.herd) is not none)
+      (old_row == stay or start.herds.row(stay.herd) is not none)
         and (old_row?.paddock == stay.paddock or start.paddocks.row(stay.paddock) is not none)
     }
 }

@@ -3,20 +3,21 @@
 part proofs/soundness
 
 import time { Date }
-import ./farm { Conflict, Farm, Paddock, Stay }
+import ./farm { Conflict, Farm, Herd, Paddock, Stay }
 import ./schedule { Breach, Schedule, Visit, are_apart, demand_on }
 
 pub spec fn grazes(stay: Stay, paddock: Text, day: Int) -> Bool {
   stay.paddock == paddock and stay.arrive.day_number() <= day < stay.leave.day_number()
 }
 
+// The stay's herd, even if that has been removed.
+pub spec fn herd_of(farm: Farm, stay: Stay) -> Herd? {
+  farm.herds.row(stay.herd) else farm.former_herds.row(stay.herd)
+}
+
 // The grams that the stay's herd eats in a day.
 pub spec fn appetite(farm: Farm, stay: Stay) -> Int {
-  if farm.herds.row(stay.herd) is some(herd) {
-    herd.size * herd.intake_kg_per_head.units * 10
-  } else {
-    0
-  }
+  if herd_of(farm, stay) is some(herd) { herd.size * herd.intake_kg_per_head.units * 10 } else { 0 }
 }
 
 pub spec fn eaten_on(farm: Farm, paddock: Text, day: Int) -> Int {
@@ -46,7 +47,7 @@ pub spec fn cover_lacking(farm: Farm, stay: Stay, paddock: Paddock) -> Int {
 // The visit has the dates of a stored stay, and the appetite of that stay's herd.
 pub spec fn is_visit(farm: Farm, visit: Visit) -> Bool {
   farm.stays.row(visit.stay) is some(stay)
-    and farm.herds.row(stay.herd) is some(herd)
+    and herd_of(farm, stay) is some(herd)
     and visit.arrive == stay.arrive.day_number()
     and visit.leave == stay.leave.day_number()
     and visit.demand == herd.size * herd.intake_kg_per_head.units * 10
@@ -101,6 +102,15 @@ pub spec fn has_stays_in(farm: Farm, paddock: Text) -> Bool {
 pub spec fn has_grazing_left(farm: Farm, id: Text) -> Bool {
   farm.stays.row(id) is some(stay)
     and max(stay.arrive.day_number(), farm.today.day_number()) < stay.leave.day_number()
+}
+
+// All the grazing that's still to come is by herds that are on the farm.
+pub spec fn no_removed_herd_grazes(farm: Farm) -> Bool {
+  every id: Text {
+    if has_grazing_left(farm, id) and farm.stays.row(id) is some(stay) {
+      farm.herds.row(stay.herd) is not none
+    }
+  }
 }
 
 spec fn is_open(farm: Farm, stay: Stay) -> Bool {
@@ -232,6 +242,7 @@ pub spec fn are_in_order(visits: [Visit], since: Int) -> Bool {
 pub spec fn is_caught_up(farm: Farm, clock: Date, later: Farm) -> Bool {
   later.today == max(farm.today, clock)
     and identical(later.herds, farm.herds)
+    and identical(later.former_herds, farm.former_herds)
     and identical(later.stays, farm.stays)
     and every id: Text { is_carried(farm, id, later.today, later.paddocks.row(id)) }
 }

@@ -108,10 +108,11 @@ pub State is saved_state.Stored {
       herds.has(id) or not after.farm.has_grazing_for(id)
     })
 
-    tx.guard_rule(
+    kept_grazing = tx.keeps_rule(
       "no grazing is planned for a removed herd",
       only_herds_graze and none_left_grazing,
     )
+    proved require kept_grazing
 
     // Routes refuse a conflict themselves, and name it. This is for one that forgets to.
     is_sound = are_linked and after.farm.first_conflict() is none
@@ -128,10 +129,17 @@ pub State is saved_state.Stored {
         soundness.has_planned_grass(was, after.farm)
       }
 
+      proved require if soundness.no_removed_herd_grazes(was) {
+        soundness.no_removed_herd_grazes(after.farm)
+      }
+
       // So no guard above turns away an edit that a route has accepted.
       proved require if was_sound { only_manager and same_eaten and left_by_today and is_sound }
     }
   }
 }
 
-pub proof fn a_new_farm_is_sound() { claim soundness.is_sound(State {}.farm) }
+pub proof fn a_new_farm_is_sound() {
+  claim soundness.is_sound(State {}.farm)
+  claim soundness.no_removed_herd_grazes(State {}.farm)
+}
