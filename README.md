@@ -38,7 +38,8 @@ The last is refused with 409, since 60 head would eat too much:
 | `DELETE /paddocks/:id` | The manager | |
 | `POST /herds`, `PATCH /herds/:id` | Either | `name`, `size`, `intake_kg_per_head` (a day) |
 | `POST /stays`, `PATCH /stays/:id` | Either | `herd` (POST only), `paddock`, `arrive`, `leave` |
-| `DELETE /herds/:id`, `DELETE /stays/:id` | Either | |
+| `DELETE /herds/:id` | Either | Optionally `with_stays` (`true` or `false`) in the query |
+| `DELETE /stays/:id` | Either | |
 | `POST /revisions` | Either, but only the manager may change a paddock | `steps`, and optionally `dry_run` |
 | `GET /paddocks`, `GET /herds`, and `/:id` under these and `/stays` | Either | |
 | `GET /stays` | Either | Optionally `herd`, `paddock`, `from` (the earliest day of leaving, by default today), `limit` (up to 1,000) and `cursor` (the last page's `next`) |
@@ -73,6 +74,16 @@ North, above, hasn't the grass for a tenth day of 50 cows, so for their stay tha
 - **The reply's** `stays` are those that were added or end up different, in order of leaving, and an added one also has `step`. `canceled` has the canceled ids, in step order.
 - **With `"dry_run": true`,** the status and reply are the same, except that added stays have no `id`. Nothing is saved or reserved.
 
+## Taking a sold herd off the farm
+
+Removing a herd that has stays is refused as `has_stays`, unless the request has `with_stays=true`. This removes the herd and takes its stays out of the plan, as one edit, and gets 204:
+
+    curl -X DELETE '127.0.0.1:8080/herds/HERD?with_stays=true' -H "$grazier"
+
+- **The herd is gone.** It isn't listed, and doesn't count toward the limit on herds. Reading, changing or removing it gets 404, and a new stay for it gets 400 `unknown_herd`.
+- **Its days from today on are free,** and the grass that it would have eaten is back in the projection. A stay that begins today or later is canceled, and one that's under way ends today.
+- **The days that it has already grazed stay on record,** since the past is locked. Those stays can still be read, with the herd's old id, and their paddocks still need their rest after them.
+
 ## Growth, rest and the past
 
 - **Growth levels off at a ceiling,** which is 4,000 kg/ha unless the manager sets another. Each day the grass grows by its regrowth, but not past the ceiling, and then the herd eats its size times its intake. Weights are dry matter.
@@ -106,7 +117,8 @@ Every edit since the backup is lost, and has to be entered again. The data that 
 ## What's proved, and what's tested
 
 **Proved of every route,** starting from a new farm:
-- No route can save a plan in which a stay that begins today or later lacks its rest, from an earlier stay or from `last_left`, a stay with grazing still to come leaves less than the residual cover, or two stays that aren't over share a day and a paddock or a herd. Every stay has its herd and its paddock.
+- No route can save a plan in which a stay that begins today or later lacks its rest, from an earlier stay or from `last_left`, a stay with grazing still to come leaves less than the residual cover, or two stays that aren't over share a day and either a paddock or a herd that's on the farm. Every stay has its paddock, and its herd or the record of a removed one.
+- No route can save a plan in which a removed herd has grazing today or later.
 - Each edit is saved with the clock's date in the farm's time zone, or with the last edit's if that's later. This is exact, with no day allowed either way. No route changes where a herd was before that date, so none can rewrite the days since the last edit.
 - No change to a herd or a stay alters what has been eaten: each paddock is saved with the grass that the old plan projected for that morning, unless the same change records that the manager measured or resized it.
 - A grazier's request adds, removes and changes no paddock, except to save that same grass. So only the manager sets `last_left`, and no route sets it to a day after today.
@@ -115,7 +127,8 @@ The store also checks these on every change as the server runs, and it's proved 
 
 **Proved of each single edit:**
 - An edit that's accepted does what was asked, and changes no other field or row, except to bring the grass up to the new day. A paddock's grass differs from what was projected only if the edit measures or resizes it. So setting `last_left` changes no stay and no grass, and no edit sets it unasked.
-- An edit is refused just when the plan that it asks for breaks a limit, or when it's for a herd, paddock or stay that isn't there, leaves a stay with no days, changes what's locked, gives a `last_left` after today, removes a herd or paddock that has stays, or adds to a full farm. The reason that's given is one that applies. Counting the stays that aren't over, for their limit of 10,000, is only tested.
+- An edit is refused just when the plan that it asks for breaks a limit, or when it's for a herd, paddock or stay that isn't there, leaves a stay with no days, changes what's locked, gives a `last_left` after today, removes a herd or paddock that has stays (unless the herd's stays are to go with it), shifts a removed herd's stay, or adds to a full farm. The reason that's given is one that applies. Counting the stays that aren't over, for their limit of 10,000, is only tested.
+- Removing a herd with its stays leaves each of them just its days before today, and changes no other herd and no other herd's stay. That a removal never breaks a limit, and so is never refused for one, is only tested. So is the store's part: that it's saved whole and once, despite other requests, repeats and crashes.
 - An edit that's refused leaves the farm as it was.
 - The JSON that refuses a conflict names stays that really break the limit, and exactly how far: in days of rest, in days of overlap, or in kg and in kg/ha rounded up. A short rest is counted from the later of `last_left` and the previous stay, and the reply has just that one, or the stay on a tie. A refusal for cover never names a stay that has no grazing left.
 
@@ -137,4 +150,4 @@ The store also checks these on every change as the server runs, and it's proved 
 - They take the store library's word for how its tables behave. It doesn't promise that an index lists a stay only once, so the code checks at run time that none comes twice in a row.
 - They're about calls that return, so they don't rule out a panic or a request that runs out of time, which gets an error.
 
-**The rest is only tested.** A plain model goes through generated histories of all nine kinds of edit, and of revisions with all six kinds of step, with round and uneven numbers. It's compared with the farm's rows, and with the real server over HTTP and across restarts, which covers reading each request, the replies, and the words of a conflict's message. Its farms are small, and its numbers are of everyday size. Other tests cover tokens and roles, time zones, a clock that jumps, the ends of the ranges, a full farm, lists of stays, edits made at the same time, and crashes. test/run.py tries the built server with a large farm and the largest revisions, and slow/largest.sh with the largest farm. test/backup.py makes and restores a backup by running the commands above.
+**The rest is only tested.** A plain model goes through generated histories of all ten kinds of edit, and of revisions with all six kinds of step, with round and uneven numbers. It's compared with the farm's rows, and with the real server over HTTP and across restarts, which covers reading each request, the replies, and the words of a conflict's message. Its farms are small, and its numbers are of everyday size. Other tests cover tokens and roles, time zones, a clock that jumps, the ends of the ranges, a full farm, lists of stays, edits made at the same time, and crashes. test/run.py tries the built server with a large farm, the largest revisions and the largest removal, and slow/largest.sh with the largest farm. test/backup.py makes and restores a backup by running the commands above.
