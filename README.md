@@ -116,38 +116,50 @@ Every edit since the backup is lost, and has to be entered again. The data that 
 
 ## What's proved, and what's tested
 
-**Proved of every route,** starting from a new farm:
-- No route can save a plan in which a stay that begins today or later lacks its rest, from an earlier stay or from `last_left`, a stay with grazing still to come leaves less than the residual cover, or two stays that aren't over share a day and either a paddock or a herd that's on the farm. Every stay has its paddock, and its herd or the record of a removed one.
-- No route can save a plan in which a removed herd has grazing today or later.
-- Each edit is saved with the clock's date in the farm's time zone, or with the last edit's if that's later. This is exact, with no day allowed either way. No route changes where a herd was before that date, so none can rewrite the days since the last edit.
-- No change to a herd or a stay alters what has been eaten: each paddock is saved with the grass that the old plan projected for that morning, unless the same change records that the manager measured or resized it.
-- A grazier's request adds, removes and changes no paddock, except to save that same grass. So only the manager sets `last_left`, and no route sets it to a day after today.
+**Proved of whatever any route saves,** starting from a new farm:
+- A stay that begins today or later has its rest, both from earlier stays and from `last_left`.
+- A stay with grazing still to come ends with at least the residual cover.
+- From today on, a paddock holds one herd at a time, and a herd is in one paddock at a time.
+- Every stay has its paddock, and its herd or the record of a removed one. A removed herd has no grazing today or later.
+- An edit is dated by the farm's clock, or by the last edit if that's later. Where a herd was before that date never changes.
+- A change to a herd or a stay doesn't alter what has been eaten. It saves each paddock with the grass that was projected for that morning, unless the manager also measures or resizes that paddock.
+- A grazier adds, removes and changes no paddock, except to bring its grass up to a new day, as projected.
+- `last_left` is never set to a day after today.
 
-The store also checks these on every change as the server runs, and it's proved that those checks pass every edit that a route accepts.
+The store also checks these on every change as the server runs. It's proved that those checks never turn away an edit that a route has accepted.
 
-**Proved of each single edit:**
-- An edit that's accepted does what was asked, and changes no other field or row, except to bring the grass up to the new day. A paddock's grass differs from what was projected only if the edit measures or resizes it. So setting `last_left` changes no stay and no grass, and no edit sets it unasked.
-- An edit is refused just when the plan that it asks for breaks a limit, or when it's for a herd, paddock or stay that isn't there, leaves a stay with no days, changes what's locked, gives a `last_left` after today, removes a herd or paddock that has stays (unless the herd's stays are to go with it), shifts a removed herd's stay, or adds to a full farm. The reason that's given is one that applies. Counting the stays that aren't over, for their limit of 10,000, is only tested.
-- Removing a herd with its stays leaves each of them just its days before today, and changes no other herd and no other herd's stay. That a removal never breaks a limit, and so is never refused for one, is only tested. So is the store's part: that it's saved whole and once, despite other requests, repeats and crashes.
-- An edit that's refused leaves the farm as it was.
-- The JSON that refuses a conflict names stays that really break the limit, and exactly how far: in days of rest, in days of overlap, or in kg and in kg/ha rounded up. A short rest is counted from the later of `last_left` and the previous stay, and the reply has just that one, or the stay on a tie. A refusal for cover never names a stay that has no grazing left.
+**Proved of a single edit:**
+- If it's accepted, it does what was asked and nothing else, except to bring the grass up to a new day. So setting `last_left` changes no stay and no grass.
+- Removing a herd with its stays keeps just their days before today, and changes no other herd and no other herd's stay. That it's never refused for a limit is only tested.
+- An edit is refused just when it would break a limit, or when it:
+  - is for a herd, paddock or stay that isn't there, or shifts a removed herd's stay
+  - leaves a stay with no days, changes what's locked, or gives a `last_left` after today
+  - removes a paddock or a herd that has stays, unless the herd's stays are to go with it
+  - adds to a full farm. Counting the stays for their limit of 10,000 is only tested.
 
 **Proved of a revision:**
-- It's accepted just when each step is allowed on the plan that the earlier ones left, and the final plan keeps every limit. It then does what its steps ask, and changes nothing else, except to bring the grass up to the new day.
-- If a step is refused, it's the first that isn't allowed, and the reason is one that applies. That a hold gives the held stay's reason first is only tested.
-- A refusal for a conflict is as true of the final plan as a single edit's is, and names an added stay by its step. Any refusal leaves the farm as it was.
-- A paddock for which no step gives a cover or an area has exactly the grass that the old plan projected for this morning.
-- The reply's two lists and dry runs are only tested. So is the store's part: that a revision is saved whole and once, despite other requests, repeats and crashes.
+- It's accepted just when each step is allowed after the ones before it, and the final plan keeps every limit. It then does what its steps ask and nothing else, except to bring the grass up to a new day.
+- A paddock for which no step gives a cover or an area has exactly the grass that was projected for this morning.
+- The step that's refused is the first that isn't allowed. That a hold gives the held stay's reason first is only tested.
+
+**Proved of a refusal,** of a single edit or a revision:
+- It leaves the farm as it was, and its reason is one that applies.
+- A refusal for overlap, rest or cover names stays that would really break the limit. Its `shortfall` is exact in days or kg, and rounded up in kg/ha.
+- A short rest is counted from the later of `last_left` and the previous stay. The reply names that one, or the stay on a tie.
+- A refusal for cover never names a stay that has no grazing left.
 
 **Proved of the grass:**
-- The grass in the check and in the store is what growing and eating one day at a time gives, to the gram. So are a projection's kg grown and eaten, and the covers in a projection and on a paddock, which are rounded down.
-- In a plan that keeps its limits, no herd eats grass that isn't there, on any day. The passing of days makes no new conflict, and changes no later day's projection.
+- The grass that's checked, saved and projected is what growing and eating one day at a time gives, to the gram. Covers are shown rounded down.
+- In a plan that keeps its limits, no herd eats grass that isn't there, on any day.
+- The passing of days makes no new conflict, and changes no later day's projection.
 
 **Where the proofs stop:**
-- They trust the clock. The routes and the store's rule share one function that turns its time into the farm's date, and that function is only tested.
-- They take the caller's role as given. That a token is needed, and that a grazier's doesn't count as the manager's, is only tested.
-- Reading a request and sending its reply are only tested.
-- They take the store library's word for how its tables behave. It doesn't promise that an index lists a stay only once, so the code checks at run time that none comes twice in a row.
-- They're about calls that return, so they don't rule out a panic or a request that runs out of time, which gets an error.
+- **Requests.** Turning a request into the right edit is only tested. That includes a new paddock's starting grass and limits, `with_stays`, and dry runs. So is turning away a malformed request.
+- **Replies.** Apart from the refusals and the grass above, replies are only tested. That includes a revision's two lists, which days a projection covers, a refusal's `message`, and whether it names a stay by `id` or by `step`.
+- **Saving.** It's only tested that an edit, revision or removal is saved whole and once, despite other requests, repeats and crashes. So is the rule that two edits made at once can't both succeed if together they break a limit.
+- **Tokens.** The proofs take the caller's role as given. That a token is needed, and that a grazier's doesn't count as the manager's, is only tested.
+- **The clock.** They trust it, and turning its time into the farm's date is only tested.
+- **The store library.** They take its word for how its tables behave. It doesn't promise that an index lists a stay only once, so the code checks at run time that none comes twice in a row.
+- **Panics and time limits.** They don't rule these out. Such a request gets an error.
 
 **The rest is only tested.** A plain model goes through generated histories of all ten kinds of edit, and of revisions with all six kinds of step, with round and uneven numbers. It's compared with the farm's rows, and with the real server over HTTP and across restarts, which covers reading each request, the replies, and the words of a conflict's message. Its farms are small, and its numbers are of everyday size. Other tests cover tokens and roles, time zones, a clock that jumps, the ends of the ranges, a full farm, lists of stays, edits made at the same time, and crashes. test/run.py tries the built server with a large farm, the largest revisions and the largest removal, and slow/largest.sh with the largest farm. test/backup.py makes and restores a backup by running the commands above.
