@@ -1,5 +1,5 @@
 // Writes that come with something that their route doesn't take. Days are days of March.
-import server/scenarios { Reply, anonymous }
+import server/scenarios { Reply, TestClient, anonymous }
 import ./main
 import ./rotation { add_paddock }
 import ./scene { grazier, manager, plan }
@@ -49,5 +49,70 @@ test "a removal refuses an option that it doesn't take, and a read ignores one" 
     expect grazier().delete("/paddocks/{ids.south}?with_stays=true").status() == 403
     expect grazier().get("/stays?dry_run=true").text_at("stays.0.id") == ids.a
     expect whole_farm() == was
+  })
+}
+
+// `options` are those that the route takes, with values that work.
+data Write { method: Text, route: Text, id: Text = "", body: Text = "", options: List<Text> = [] }
+
+// A request for each route that writes. They all work, if they're sent in this order.
+fn every_write(ids: Ids) -> List<Write> {
+  revision = "\{\"steps\":[{rotation.hold(ids.a, 1)}]}"
+  writes: List<Write> = [
+    Write { method: "POST", route: "/paddocks", body: scene.north },
+    Write { method: "PATCH", route: "/paddocks/:id", id: ids.north, body: `{"name":"Top"}` },
+    Write { method: "POST", route: "/herds", body: scene.cows },
+    Write { method: "PATCH", route: "/herds/:id", id: ids.cows, body: `{"size":40}` },
+    Write { method: "POST", route: "/stays", body: scene.stay(ids.cows, ids.north, 20, 21) },
+    Write { method: "PATCH", route: "/stays/:id", id: ids.a, body: `{"leave":"2027-03-04"}` },
+    Write { method: "POST", route: "/revisions", body: revision },
+    Write { method: "DELETE", route: "/stays/:id", id: ids.a },
+    Write { method: "DELETE", route: "/herds/:id", id: ids.cows, options: ["with_stays=true"] },
+    Write { method: "DELETE", route: "/paddocks/:id", id: ids.south },
+  ]
+
+  // A new route has to be added above.
+  served = scenarios.served_routes().filter(((method, _)) => method is not "GET" | "HEAD")
+  expect served.sorted() == writes.map(write => (write.method, write.route)).sorted()
+  writes
+}
+
+// Each route's requests share an idempotency key.
+fn Write.send(self, caller: TestClient = manager()) -> Reply {
+  query = if @options.is_empty() { "" } else { "?{@options.join("&")}" }
+  caller.with_header("idempotency-key", "{@method}{@route}")
+    .call(@method, @route.replace(":id", @id) + query, @body)
+}
+
+// Has `spoil` send its variants of every write, which may neither save anything nor use up a key.
+fn expect_nothing_saved(spoil: fn(Write)) {
+  with_one_stay(ids => {
+    (writes, was) = (every_write(ids), scenarios.stored_rows())
+    for write in writes { spoil(write) }
+    expect scenarios.stored_rows() == was
+    for write in writes { expect write.send().status() is 200 | 201 | 204 }
+  })
+}
+
+// These mean something elsewhere, or nearly do.
+const likely_names: List<Text> = [
+  "dry_run", "with_stays", "WITH_STAYS", "with_stays[]", "size", "id", "from", "cursor",
+]
+
+test "no write is saved with an option that its route doesn't take" (drawn: Text, value: Text?) {
+  expect_nothing_saved(write => {
+    for name in likely_names + [drawn] {
+      if write.options.any(taken => taken.starts_with("{name}=")) { continue }
+      option = name.percent_encode() + (value.map(text => "={text.percent_encode()}") else "")
+      if option.is_empty() { continue }
+
+      for options in [write.options + [option], [option] + write.options] {
+        refused = Write { ..write, options }.send()
+        expect refused.status() == 400 and refused.text_at("error") == "unknown_name"
+        if likely_names.has(name) { expect refused.text_at("field") == name }
+      }
+
+      expect Write { ..write, options: [option] }.send(anonymous()).status() == 401
+    }
   })
 }
