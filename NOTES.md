@@ -19,6 +19,7 @@
 13. A herd's removal is saved whole or not at all, even during another edit or after a crash.
 14. No grazing is ever left planned for a herd that has been removed, and no later edit gives it any.
 15. A herd's removal changes no other herd, and no other herd's stay.
+16. A write is never saved with an option or a field that it ignored.
 
 ## Other rules that a user would notice
 - Each paddock has its own minimum rest and residual cover.
@@ -42,6 +43,7 @@
 - Days that have passed are taken to have gone as planned. The manager corrects the grass by sending a measured cover.
 - Stays are listed in order of leaving. One whose day of leaving changes between two pages of a list can be on both, or on neither.
 - A paddock can't be removed while it has any stay, even a past one of a herd that has been removed. Without `with_stays=true`, nor can a herd. Names needn't be unique.
+- A write's unknown option is refused after 401 and a paddock route's 403, and before anything in its body is judged. Of several, the first is named.
 - `with_stays` is exactly `true` or `false`. An empty one is refused.
 - A removed herd's stay that ends today is shown as `under_way` until tomorrow, and counts toward the limit on stays until then, like any other. Shifting or holding it gets 400 `unknown_herd`.
 - A refusal that names a removed herd's stay gives the name that the herd last had.

@@ -14,6 +14,7 @@ import ./paddock_routes
 import ./revision_routes
 import ./state { database }
 import ./stay_routes
+import ./strict_writes { StrictWrites }
 
 fn add_routes(edit router: http.Router<Text>) {
   paddock_routes.add_routes(edit router)
@@ -49,6 +50,7 @@ fn main() {
         http.coded_errors,
         add_routes,
         store: database.upkeep(),
+        order: StrictWrites {},
       )
     })
   }
