@@ -52,6 +52,23 @@ test "a removal refuses an option that it doesn't take, and a read ignores one" 
   })
 }
 
+test "a DELETE with a body is refused, unless that's an empty object" {
+  with_one_stay(ids => {
+    was = whole_farm()
+    (keyed, sale) =
+      (grazier().with_header("idempotency-key", "sale"), "/herds/{ids.cows}?with_stays=true")
+    expect_unknown(keyed.call("DELETE", sale, `{"dry_run": true}`), "dry_run")
+    for path in ["/stays/{ids.a}", "/paddocks/{ids.south}"] {
+      expect_unknown(manager().call("DELETE", path, `{"dry_run": true}`), "dry_run")
+      expect manager().call("DELETE", path, "dry_run=true", :form).status() == 400
+    }
+
+    expect whole_farm() == was
+    expect grazier().call("DELETE", "/stays/{ids.a}", `{}`).status() == 204
+    expect keyed.delete(sale).status() == 204
+  })
+}
+
 // `options` are those that the route takes, with values that work.
 data Write { method: Text, route: Text, id: Text = "", body: Text = "", options: List<Text> = [] }
 
