@@ -1,4 +1,5 @@
 // Writes that come with something that their route doesn't take. Days are days of March.
+import json
 import server/scenarios { Reply, TestClient, anonymous }
 import ./main
 import ./rotation { add_paddock }
@@ -130,6 +131,41 @@ test "no write is saved with an option that its route doesn't take" (drawn: Text
       }
 
       expect Write { ..write, options: [option] }.send(anonymous()).status() == 401
+    }
+  })
+}
+
+test "no write is saved with a field that its route doesn't take" (
+  drawn: Text,
+  value: json.Sample,
+) {
+  expect_nothing_saved(write => {
+    fields = if write.body.is_empty() { "}" } else { ",{write.body[1..]}" }
+    for name in ["with_stays", "id", "Size", "?{drawn}"] {
+      spoiled = Write { ..write, body: "\{{json.quote(name)}:{json.encode(value.tree())}{fields}" }
+      refused = spoiled.send()
+      expect refused.status() == 400 and refused.text_at("error") == "unknown_name"
+      expect spoiled.send(anonymous()).status() == 401
+    }
+  })
+}
+
+test "no write is saved with a body that isn't one JSON object" (drawn: Text) {
+  expect_nothing_saved(write => {
+    object = if write.body.is_empty() { `{}` } else { write.body }
+    for body in [
+      " ",
+      "null",
+      "[]",
+      "0",
+      `""`,
+      "\{",
+      "[{object}]",
+      "{object}{object}",
+      "{object}?{drawn}",
+      "{drawn}=true",
+    ] {
+      expect Write { ..write, body }.send().status() == 400
     }
   })
 }
