@@ -44,6 +44,7 @@
 - Stays are listed in order of leaving. One whose day of leaving changes between two pages of a list can be on both, or on neither.
 - A paddock can't be removed while it has any stay, even a past one of a herd that has been removed. Without `with_stays=true`, nor can a herd. Names needn't be unique.
 - A write's unknown option is refused after 401 and a paddock route's 403, and before anything in its body is judged. Of several, the first is named.
+- A DELETE's `{}` may have JSON's white space, but white space alone isn't an empty body. A body over 64 KiB gets 413, as it does on a PATCH.
 - `with_stays` is exactly `true` or `false`. An empty one is refused.
 - A removed herd's stay that ends today is shown as `under_way` until tomorrow, and counts toward the limit on stays until then, like any other. Shifting or holding it gets 400 `unknown_herd`.
 - A refusal that names a removed herd's stay gives the name that the herd last had.

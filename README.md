@@ -46,7 +46,7 @@ The last is refused with 409, since 60 head would eat too much:
 | `GET /paddocks/:id/grass` | Either | Optionally `from` (today or later) and `days` (30, or up to 366) |
 | `GET /healthz` | Anyone | |
 
-A write gets 400 `unknown_name` if its body has a field, or its query an option, that isn't listed for it above, and `field` says which. So `?dry_run=true` is refused, since a dry run is offered only in a revision's body. Such a refusal saves nothing, and doesn't use up an `idempotency-key`. Reads ignore unknown options.
+A write gets 400 `unknown_name` if its body has a field, or its query an option, that isn't listed for it above, and `field` says which. So `?dry_run=true` is refused, since a dry run is offered only in a revision's body. A DELETE gets 400 for any body that isn't empty or `{}`. These refusals save nothing, and don't use up an `idempotency-key`. Reads ignore unknown options.
 
 A PATCH changes only the fields that it sends. A write that repeats an `idempotency-key` header within 24 hours isn't made twice. Besides `short_of_cover`, a plan can be refused as `short_of_rest`, `paddock_occupied` or `herd_double_booked`, which give the shortfall in `days`, and the `other_stay`. If the rest is counted from the paddock's `last_left`, the reply has that in place of `other_stay`.
 

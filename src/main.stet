@@ -50,7 +50,7 @@ fn main() {
         http.coded_errors,
         add_routes,
         store: database.upkeep(),
-        order: StrictWrites {},
+        order: StrictWrites { max_body: http_config.max_body },
       )
     })
   }
