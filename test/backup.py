@@ -7,13 +7,17 @@ A script can't set the clock, so a time zone puts it a day ahead. src/clock.test
 import json
 import os
 import re
+import shutil
 import subprocess
+import tempfile
 from contextlib import contextmanager
 from datetime import datetime, timedelta, timezone
 from http.client import HTTPConnection
 from pathlib import Path
 
 README = (Path(__file__).resolve().parent.parent / "README.md").read_text()
+TOP = Path.cwd()
+BACKUP = Path("backup.tar.gz")
 TOKEN = "manager-token-for-tests"
 RIGHT, AHEAD = "WEST12", "EAST-12"
 NORTH = dict(name="North", area_ha=2, cover_kg_per_ha=3000, regrowth_kg_per_ha=50,
@@ -21,14 +25,26 @@ NORTH = dict(name="North", area_ha=2, cover_kg_per_ha=3000, regrowth_kg_per_ha=5
 COWS = dict(name="Cows", size=50, intake_kg_per_head=12)
 
 
+def commands(step):
+    """The block of commands that comes after the paragraph that begins with these words."""
+    return re.search(rf"^\*\*{step},\*\* .*\n\n((?:    .*\n)+)", README, re.MULTILINE).group(1)
+
+
+def attempt(step):
+    return subprocess.run(["sh", "-c", commands(step)], capture_output=True, text=True)
+
+
 def follow(step):
-    """Runs the block of commands that comes after the paragraph that begins with these words."""
-    commands = re.search(rf"^\*\*{step},\*\* .*\n\n((?:    .*\n)+)", README, re.MULTILINE).group(1)
-    subprocess.run(["sh", "-ec", commands], check=True)
+    ended = attempt(step)
+    assert ended.returncode == 0, (step, ended.stderr)
+
+
+def enter_empty_folder():
+    os.chdir(tempfile.mkdtemp(dir=TOP))
 
 
 @contextmanager
-def service(zone):
+def service(zone=RIGHT):
     settings = dict(os.environ, DATA="data", TZ=zone, MANAGER_TOKENS=f"mia:{TOKEN}")
     with open("server.log", "a") as log:
         server = subprocess.Popen([os.environ["PROGRAM"]], env=settings, stdout=subprocess.PIPE, stderr=log)
@@ -56,7 +72,15 @@ def right_date():
     return datetime.now(timezone(timedelta(hours=-12))).date().isoformat()
 
 
-def main():
+def add_herd(name):
+    return send("POST", "/herds", dict(COWS, name=name))["id"]
+
+
+def herds():
+    return sorted(herd["name"] for herd in send("GET", "/herds")["herds"])
+
+
+def cure_a_clock_that_was_ahead():
     began = right_date()
     with service(RIGHT):
         north = "/paddocks/" + send("POST", "/paddocks", dict(NORTH, last_left=began))["id"]
@@ -78,4 +102,46 @@ def main():
         assert send("GET", cows)["size"] == 45
 
 
-main()
+def restore_on_a_new_machine():
+    def farm():
+        paddocks = [(paddock["id"], paddock["name"]) for paddock in send("GET", "/paddocks")["paddocks"]]
+        return paddocks, send("GET", "/herds"), send("GET", "/stays")
+
+    with service():
+        north = send("POST", "/paddocks", NORTH)["id"]
+        send("POST", "/paddocks", dict(NORTH, name="South"))
+        send("POST", "/stays", dict(herd=add_herd("Cows"), paddock=north, arrive="9000-03-03", leave="9000-03-05"))
+        saved = farm()
+    follow("To make a backup")
+    backup = BACKUP.resolve()
+
+    enter_empty_folder()
+    shutil.copy(backup, BACKUP)
+    follow("To restore one")
+    with service():
+        assert farm() == saved
+
+
+def restore_after_a_failed_try():
+    with service():
+        add_herd("Cows")
+    follow("To make a backup")
+    with service():
+        add_herd("Heifers")
+
+    whole = BACKUP.read_bytes()
+    BACKUP.write_bytes(whole[:len(whole) // 2])
+    ended = attempt("To restore one")
+    assert ended.returncode != 0 and "tar: " in ended.stderr, ended
+    with service():
+        assert herds() == ["Cows", "Heifers"]
+
+    BACKUP.write_bytes(whole)
+    follow("To restore one")
+    with service():
+        assert herds() == ["Cows"]
+
+
+for test in (cure_a_clock_that_was_ahead, restore_on_a_new_machine, restore_after_a_failed_try):
+    enter_empty_folder()
+    test()
