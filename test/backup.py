@@ -4,6 +4,8 @@
 Usage: PROGRAM=path PORT=number backup.py, in an empty folder.
 A script can't set the clock, so a time zone puts it a day ahead. src/clock.tests tries a year.
 """
+import gzip
+import itertools
 import json
 import os
 import re
@@ -30,8 +32,8 @@ def commands(step):
     return re.search(rf"^\*\*{step},\*\* .*\n\n((?:    .*\n)+)", README, re.MULTILINE).group(1)
 
 
-def attempt(step):
-    return subprocess.run(["sh", "-c", commands(step)], capture_output=True, text=True)
+def attempt(step, **options):
+    return subprocess.run(["sh", "-c", commands(step)], capture_output=True, text=True, **options)
 
 
 def follow(step):
@@ -142,6 +144,88 @@ def restore_after_a_failed_try():
         assert herds() == ["Cows"]
 
 
-for test in (cure_a_clock_that_was_ahead, restore_on_a_new_machine, restore_after_a_failed_try):
+def contents(folder):
+    return {file.name: file.read_bytes() for file in folder.iterdir()} if folder.is_dir() else None
+
+
+# Each of these lays out `data` from a farm's folder, and returns where the service would save.
+def no_folder(_farm):
+    return Path("data")
+
+
+def plain_folder(farm):
+    return shutil.copytree(farm, Path("data"))
+
+
+LAYOUTS = (no_folder, plain_folder)
+
+
+def bad_backups(whole):
+    yield None
+    for size in (0, 10, len(whole) // 2, len(whole) - 1):
+        yield whole[:size]
+    yield whole[:-8] + bytes(8)  # Only its checksum and its length are wrong.
+    yield gzip.compress(b"")  # This is what's left by a backup of a folder that isn't there.
+    yield subprocess.check_output(["tar", "-czf", "-", "data"])  # The farm is a level too deep.
+
+
+def make_breakable_programs(folder):
+    """Wraps each program that a restore names, so that the call whose number is BREAK_AT fails."""
+    folder.mkdir()
+    for name in set(re.findall(r"[a-z]+", commands("To restore one"))):
+        if program := shutil.which(name):
+            (folder / name).write_text(f"""#!/bin/sh
+                read calls < calls; echo $((calls + 1)) > calls
+                if [ "$calls" = "$BREAK_AT" ]; then echo "{name} broke" >&2; exit 1; fi
+                exec {program} "$@"
+            """)
+            (folder / name).chmod(0o700)
+
+
+def restore_whatever_goes_wrong():
+    """A restore puts the backup's farm where the service saves and keeps the one that it replaces,
+    or else says why and leaves the farm as it was. Either way, the next try works."""
+    with service():
+        add_herd("Cows")
+    follow("To make a backup")
+    whole, backed_up = BACKUP.read_bytes(), contents(Path("data"))
+    with service():
+        add_herd("Heifers")
+    farm, programs, bad = Path("data").resolve(), Path("programs").resolve(), list(bad_backups(whole))
+    make_breakable_programs(programs)
+
+    def restores(home, backup, break_at=-1):
+        was = contents(home)
+        BACKUP.unlink(missing_ok=True)
+        if backup is not None:
+            BACKUP.write_bytes(backup)
+        Path("calls").write_text("0\n")
+        ended = attempt("To restore one",
+                        env=dict(os.environ, PATH=f"{programs}:{os.environ['PATH']}", BREAK_AT=str(break_at)))
+        if ended.returncode == 0:
+            assert contents(home) == backed_up, ("it isn't the backup's farm", ended)
+            assert was is None or was in map(contents, home.parent.glob("data.replaced.*/data")), ended
+        else:
+            assert ended.stderr and contents(home) == was, ("the farm isn't as it was", ended)
+        return ended.returncode == 0
+
+    for lay_out in LAYOUTS:
+        for backup in bad:
+            enter_empty_folder()
+            home = lay_out(farm)
+            assert not restores(home, backup) and restores(home, whole), lay_out.__name__
+
+        for break_at in itertools.count():
+            enter_empty_folder()
+            home = lay_out(farm)
+            restores(home, whole, break_at)
+            broke = int(Path("calls").read_text()) > break_at
+            assert restores(home, whole), (lay_out.__name__, break_at)
+            if not broke:
+                break
+
+
+for test in (restore_whatever_goes_wrong, cure_a_clock_that_was_ahead, restore_on_a_new_machine,
+             restore_after_a_failed_try):
     enter_empty_folder()
     test()
