@@ -20,6 +20,7 @@
 14. No grazing is ever left planned for a herd that has been removed, and no later edit gives it any.
 15. A herd's removal changes no other herd, and no other herd's stay.
 16. A write is never saved with an option or a field that it ignored.
+17. A restore either puts the backup's farm where the service was saving, or stops, says why, and leaves the farm as it was. It never destroys the farm that it replaces.
 
 ## Other rules that a user would notice
 - Each paddock has its own minimum rest and residual cover.

@@ -109,12 +109,26 @@ In these steps, `data` is the `DATA` folder. Give each backup a new name, and ke
 
 **To restore one,** stop the service in the same way, and put the clock and `TZ` right. Then run this, and start the service again:
 
-    mkdir -m 700 data.restored &&
-      tar -xzf backup.tar.gz -C data.restored &&
-      mv data "$(mktemp -d data.replaced.XXXXXX)" &&
-      mv data.restored data
+    (
+      set -e
+      farm=data
+      stop() { echo "Nothing was restored: $1" >&2; exit 1; }
+      new=$(mktemp -d data.restored.XXXXXX)
+      trap '[ ! -e "$new" ] || rm -r "$new"' EXIT
+      tar -xzf backup.tar.gz -C "$new" || stop "the backup couldn't be unpacked."
+      ls "$new" | grep -q '^state\.' || stop "the backup has no farm in it."
+      trap '' HUP INT TERM
+      if [ -e "$farm" ]; then
+        old=$(mktemp -d data.replaced.XXXXXX)
+        mv "$farm" "$old/data" || { rmdir "$old"; stop "$farm couldn't be moved."; }
+        mv "$new" "$farm" || { mv "$old/data" "$farm"; rmdir "$old"; stop "the backup couldn't be moved in."; }
+        echo "The farm that was replaced is in $old/data"
+      else
+        mv "$new" "$farm"
+      fi
+    )
 
-Every edit since the backup is lost, and has to be entered again. The data that was replaced is kept in `data.replaced.*` until you remove it. Tokens are settings, so they aren't in a backup.
+This works on a new machine too, where there's no data folder yet. If it stops, it says why and leaves the farm as it was, so put that right and run it again. Every edit since the backup is lost, and has to be entered again. The data that was replaced is kept in `data.replaced.*` until you remove it. Tokens are settings, so they aren't in a backup.
 
 ## What's proved, and what's tested
 
