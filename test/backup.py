@@ -46,8 +46,8 @@ def enter_empty_folder():
 
 
 @contextmanager
-def service(zone=RIGHT):
-    settings = dict(os.environ, DATA="data", TZ=zone, MANAGER_TOKENS=f"mia:{TOKEN}")
+def service(zone=RIGHT, data="data"):
+    settings = dict(os.environ, DATA=str(data), TZ=zone, MANAGER_TOKENS=f"mia:{TOKEN}")
     with open("server.log", "a") as log:
         server = subprocess.Popen([os.environ["PROGRAM"]], env=settings, stdout=subprocess.PIPE, stderr=log)
     try:
@@ -144,6 +144,32 @@ def restore_after_a_failed_try():
         assert herds() == ["Cows"]
 
 
+def restore_through_a_link():
+    home = Path("disk/farm").resolve()
+    home.mkdir(parents=True)
+    Path("data").symlink_to(home)
+    with service():
+        add_herd("Cows")
+    follow("To make a backup")
+    with service():
+        add_herd("Heifers")
+    follow("To restore one")
+    with service():
+        add_herd("Ewes")
+
+    assert Path("data").is_symlink() and Path("data").readlink() == home, "the link is gone"
+    with service(data=home):
+        assert herds() == ["Cows", "Ewes"]
+    [replaced] = home.parent.glob("data.replaced.*/data")
+    with service(data=replaced):
+        assert herds() == ["Cows", "Heifers"]
+
+    Path("disk").rename("unmounted")
+    ended = attempt("To restore one")
+    assert ended.returncode != 0 and "data is a link that leads to no folder" in ended.stderr, ended
+    assert Path("data").readlink() == home and not Path("disk").exists()
+
+
 def contents(folder):
     return {file.name: file.read_bytes() for file in folder.iterdir()} if folder.is_dir() else None
 
@@ -226,6 +252,6 @@ def restore_whatever_goes_wrong():
 
 
 for test in (restore_whatever_goes_wrong, cure_a_clock_that_was_ahead, restore_on_a_new_machine,
-             restore_after_a_failed_try):
+             restore_after_a_failed_try, restore_through_a_link):
     enter_empty_folder()
     test()
