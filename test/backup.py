@@ -183,7 +183,31 @@ def plain_folder(farm):
     return shutil.copytree(farm, Path("data"))
 
 
-LAYOUTS = (no_folder, plain_folder)
+def link(farm):
+    home = shutil.copytree(farm, Path("other disk/the farm").resolve())
+    Path("data").symlink_to(home)
+    return home
+
+
+def chain_of_relative_links(farm):
+    home = shutil.copytree(farm, Path("disk/farms/2027"))
+    Path("disk/current").symlink_to("farms/2027")
+    Path("data").symlink_to("disk/current/")
+    return home
+
+
+def link_to_a_new_disk(_farm):
+    home = Path("disk/data")
+    home.mkdir(parents=True)
+    Path("data").symlink_to(home)
+    return home
+
+
+LAYOUTS = (no_folder, plain_folder, link, chain_of_relative_links, link_to_a_new_disk)
+
+
+def links():
+    return {path: path.readlink() for path in Path().rglob("*") if path.is_symlink()}
 
 
 def bad_backups(whole):
@@ -221,13 +245,14 @@ def restore_whatever_goes_wrong():
     make_breakable_programs(programs)
 
     def restores(home, backup, break_at=-1):
-        was = contents(home)
+        was, were_linked = contents(home), links()
         BACKUP.unlink(missing_ok=True)
         if backup is not None:
             BACKUP.write_bytes(backup)
         Path("calls").write_text("0\n")
         ended = attempt("To restore one",
                         env=dict(os.environ, PATH=f"{programs}:{os.environ['PATH']}", BREAK_AT=str(break_at)))
+        assert links() == were_linked, ("a link has changed", ended)
         if ended.returncode == 0:
             assert contents(home) == backed_up, ("it isn't the backup's farm", ended)
             assert was is None or was in map(contents, home.parent.glob("data.replaced.*/data")), ended
@@ -249,6 +274,13 @@ def restore_whatever_goes_wrong():
             assert restores(home, whole), (lay_out.__name__, break_at)
             if not broke:
                 break
+
+    # `disk` is where a disk would be mounted.
+    for nowhere in ("disk/farm", "disk/farms/2027", "data", BACKUP):
+        enter_empty_folder()
+        Path("disk").mkdir()
+        Path("data").symlink_to(nowhere)
+        assert not restores(Path("data"), whole) and contents(Path("disk")) == {}, nowhere
 
 
 for test in (restore_whatever_goes_wrong, cure_a_clock_that_was_ahead, restore_on_a_new_machine,
