@@ -101,7 +101,7 @@ The service trusts the machine's clock and `TZ`, except that its today is never 
 - **A clock that's ahead** shows a later today, with the stays until then as over and their grass as eaten. If no edit is saved meanwhile, putting the clock right undoes that. But one saved edit locks every day before its date, and today stays at that date until the clock reaches it. The only cure is to restore a backup from before that edit.
 - **A clock that's set back** takes today back with it, as far as the date of the last saved edit. That reopens the days since then, so a stay that was shown as over can be shifted or canceled. Putting the clock right locks them again, with whatever was changed. The only cure for such a change is a backup from before it.
 
-In these steps, `data` is the `DATA` folder. Give each backup a new name, and keep the older ones, since the newest may have been made after the clock went wrong.
+In these steps, `data` is the `DATA` folder, so if yours is another, name it after `-C` and `farm=`. Give each backup a new name, and keep the older ones, since the newest may have been made after the clock went wrong.
 
 **To make a backup,** stop the service with SIGTERM, and wait for it to exit. Then run this, start the service again, and copy the file to another machine:
 
@@ -113,13 +113,15 @@ In these steps, `data` is the `DATA` folder. Give each backup a new name, and ke
       set -e
       farm=data
       stop() { echo "Nothing was restored: $1" >&2; exit 1; }
-      new=$(mktemp -d data.restored.XXXXXX)
+      [ -d "$farm" ] || [ ! -L "${farm%/}" ] || stop "$farm is a link that leads to no folder. Is its disk mounted?"
+      farm=$(realpath "$farm")
+      new=$(mktemp -d "${farm%/*}/data.restored.XXXXXX")
       trap '[ ! -e "$new" ] || rm -r "$new"' EXIT
       tar -xzf backup.tar.gz -C "$new" || stop "the backup couldn't be unpacked."
       ls "$new" | grep -q '^state\.' || stop "the backup has no farm in it."
       trap '' HUP INT TERM
       if [ -e "$farm" ]; then
-        old=$(mktemp -d data.replaced.XXXXXX)
+        old=$(mktemp -d "${farm%/*}/data.replaced.XXXXXX")
         mv "$farm" "$old/data" || { rmdir "$old"; stop "$farm couldn't be moved."; }
         mv "$new" "$farm" || { mv "$old/data" "$farm"; rmdir "$old"; stop "the backup couldn't be moved in."; }
         echo "The farm that was replaced is in $old/data"
@@ -128,7 +130,11 @@ In these steps, `data` is the `DATA` folder. Give each backup a new name, and ke
       fi
     )
 
-This works on a new machine too, where there's no data folder yet. If it stops, it says why and leaves the farm as it was, so put that right and run it again. Every edit since the backup is lost, and has to be entered again. The data that was replaced is kept in `data.replaced.*` until you remove it. Tokens are settings, so they aren't in a backup.
+This works on a new machine too, where there's no data folder yet. If it stops, it says why and leaves the farm as it was, so put that right and run it again. Every edit since the backup is lost, and has to be entered again. Tokens are settings, so they aren't in a backup.
+
+- **The farm that was replaced is kept** in `data.replaced.*/data` until you remove it. That's beside the data folder, and the commands print its path.
+- **If `data` is a link,** it stays as it is, and the folder that it leads to is replaced. The old farm is kept beside that folder, on the same disk. A link that leads nowhere stops the commands.
+- **The data folder is swapped by renaming it.** So you have to be able to write in the folder that holds it, and it has to be a folder inside its disk, and not the mount point. If the machine loses power between the two moves, move `data.replaced.*/data` back, and run the commands again.
 
 ## What's proved, and what's tested
 
