@@ -1,0 +1,73 @@
+// Listing stays a page at a time. Days are days of March.
+import server/scenarios { Reply, day, move_clock }
+import ./main
+import ./rotation { add_paddock, day_at }
+import ./samples { march }
+import ./scene { Ids, grazier, plan }
+
+with scenarios
+
+// The cows are in North on the 3rd to the 5th. Each paddock needs 4 days of rest.
+fn with_one_stay(steps: fn(Ids)) {
+  scenarios.run(main.main, settings: scene.tokens, () => {
+    ids = Ids {
+      north: add_paddock("North"),
+      south: add_paddock("South"),
+      cows: grazier().post("/herds", scene.cows).text_at("id"),
+      steers: grazier().post("/herds", scene.cows.replace("Cows", "Steers")).text_at("id"),
+    }
+
+    expect plan(ids.cows, ids.north, 3, 5).status() == 201
+    steps(ids)
+  })
+}
+
+fn list(query: Str) -> Reply { grazier().get("/stays?{query}") }
+
+// The day that each stay on the page ends, as in "5 7".
+fn leaving(page: Reply) -> Text {
+  List.filled_by(page.int_at("stays.size"), i => day_at(page, "stays.{i}.leave")).join(" ")
+}
+
+test "a cursor goes on from a page of past stays, unless there's a later `from`" {
+  with_one_stay(ids => {
+    for arrive in [6, 11, 16, 25] {
+      expect plan(ids.cows, ids.south, arrive, arrive + 1).status() == 201
+    }
+
+    move_clock(day * 19)
+    first = list("from={march(1)}&limit=2")
+    expect leaving(first) == "5 7"
+
+    cursor = "cursor={first.text_at("next")}"
+    expect leaving(list(cursor)) == "12 17 26"
+    expect leaving(list("{cursor}&from={march(1)}")) == "12 17 26"
+    expect leaving(list("{cursor}&from={march(15)}")) == "17 26"
+    for no_cursor in ["cursor=junk", "cursor="] {
+      expect leaving(list(no_cursor)) == "26"
+      expect leaving(list("{no_cursor}&from={march(10)}")) == "12 17 26"
+    }
+  })
+}
+
+test "a cursor goes on after midnight, even if the stay that it stopped at has changed" {
+  is_extended = each(false, true)
+  with_one_stay(ids => {
+    other = plan(ids.steers, ids.south, 3, 5).text_at("id")
+    expect plan(ids.cows, ids.south, 10, 11).status() == 201
+    move_clock(day * 4)
+    first = list("limit=1")
+    expect leaving(first) == "5" and first.text_at("stays.0.id") != other
+
+    // No stay then comes before the cursor.
+    if is_extended {
+      path = "/stays/{first.text_at("stays.0.id")}"
+      expect grazier().patch(path, `{"leave":"2027-03-06"}`).status() == 200
+    }
+
+    move_clock(day)
+    rest = list("cursor={first.text_at("next")}")
+    expect leaving(rest) == if is_extended { "5 6 11" } else { "5 11" }
+    expect rest.text_at("stays.0.id") == other
+  })
+}
