@@ -1,4 +1,5 @@
 // Listing stays a page at a time. Days are days of March.
+import random
 import server/scenarios { Reply, day, move_clock }
 import ./main
 import ./rotation { add_paddock, day_at }
@@ -69,5 +70,67 @@ test "a cursor goes on after midnight, even if the stay that it stopped at has c
     rest = list("cursor={first.text_at("next")}")
     expect leaving(rest) == if is_extended { "5 6 11" } else { "5 11" }
     expect rest.text_at("stays.0.id") == other
+  })
+}
+
+data Planned { id: Text, herd: Text, paddock: Text, leave: Int }
+
+// Adds stays that are small enough to fit, of which many end on the same day as another.
+fn plan_at_random(ids: Ids, edit rng: random.Rng) -> List<Planned> {
+  first = list("").text_at("stays.0.id")
+  var planned: List<Planned> = [Planned { id: first, herd: ids.cows, paddock: ids.north, leave: 5 }]
+  for _ in 0..16 {
+    herd = [ids.cows, ids.steers][rng.below(2)]
+    paddock = [ids.north, ids.south][rng.below(2)]
+    leave = 5 * (1 + rng.below(6))
+    added = plan(herd, paddock, leave - 1, leave)
+    if added.status() == 201 {
+      planned.push(Planned { id: added.text_at("id"), herd, paddock, leave })
+    }
+  }
+
+  planned
+}
+
+test "following `next` gives each stay that the first page asked for, once and in order" (
+  seed: u32,
+  text: Text,
+) {
+  with_one_stay(ids => {
+    var rng = random.new(seed), today = 1
+    planned = plan_at_random(ids, edit rng)
+    while today <= 31 {
+      from = if rng.below(2) == 0 { some(today + 5 - rng.below(25)) } else { none }
+      herd = if rng.below(3) == 0 { ids.cows } else { "" }
+      paddock = if rng.below(3) == 0 { ids.south } else { "" }
+      wanted = planned.filter(stay => {
+        stay.leave >= (from else today)
+          and stay.herd.starts_with(herd)
+          and stay.paddock.starts_with(paddock)
+      })
+
+      // Text that's no cursor asks for the first page.
+      var cursor: Text = ["", text.percent_encode()][rng.below(2)]
+      var listed = List<Text>()
+      loop {
+        var query = "herd={herd}&paddock={paddock}&limit={1 + rng.below(3)}&cursor={cursor}"
+        if from is some(date) and (listed.is_empty() or rng.below(2) == 0) {
+          query.add("&from={march(date)}")
+        }
+
+        page = list(query)
+        listed.append(List.filled_by(page.int_at("stays.size"), i => page.text_at("stays.{i}.id")))
+        expect listed.size <= wanted.size
+        if rng.below(2) == 0 {
+          move_clock(day)
+          today += 1
+        }
+
+        if page.json_at("next") == "null" { break }
+        cursor = page.text_at("next")
+      }
+
+      expect listed == wanted.sorted_by(stay => (stay.leave, stay.id[..])).map(stay => stay.id)
+    }
   })
 }
