@@ -21,6 +21,7 @@
 15. A herd's removal changes no other herd, and no other herd's stay.
 16. A write is never saved with an option or a field that it ignored.
 17. A restore either puts the backup's farm where the service was saving, or stops, says why, and leaves the farm as it was. It never destroys the farm that it replaces.
+18. While no stay changes, following `next` gives every stay that the first page asked for exactly once, with or without repeating `from`, even across midnight.
 
 ## Other rules that a user would notice
 - Each paddock has its own minimum rest and residual cover.

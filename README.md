@@ -42,9 +42,11 @@ The last is refused with 409, since 60 head would eat too much:
 | `DELETE /stays/:id` | Either | |
 | `POST /revisions` | Either, but only the manager may change a paddock | `steps`, and optionally `dry_run` |
 | `GET /paddocks`, `GET /herds`, and `/:id` under these and `/stays` | Either | |
-| `GET /stays` | Either | Optionally `herd`, `paddock`, `from` (the earliest day of leaving, by default today), `limit` (up to 1,000) and `cursor` (the last page's `next`) |
+| `GET /stays` | Either | Optionally `herd`, `paddock`, `from` (the earliest day of leaving, which for a first page is today by default), `limit` (up to 1,000) and `cursor` (the last page's `next`) |
 | `GET /paddocks/:id/grass` | Either | Optionally `from` (today or later) and `days` (30, or up to 366) |
 | `GET /healthz` | Anyone | |
+
+To get the next page of stays, send the last page's `next` as `cursor`, and **repeat `herd`, `paddock` and `limit`,** which apply only when they're sent. You needn't repeat `from`, since the list goes on from where that page stopped, even if that's before today. If you do send one, stays that leave before it are left out. An empty cursor, or text that's no cursor, gives the first page.
 
 A write gets 400 `unknown_name` if its body has a field, or its query an option, that isn't listed for it above, and `field` says which. So `?dry_run=true` is refused, since a dry run is offered only in a revision's body. A DELETE gets 400 for any body that isn't empty or `{}`. These refusals save nothing, and don't use up an `idempotency-key`. Reads ignore unknown options.
 

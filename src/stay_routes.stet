@@ -54,12 +54,33 @@ fn Wanted.matches(self, stay: Stay) -> Bool {
 data StaysReply { stays: List<StayReply>, next: Text? }
 StaysReply is Json { writes_null = true }
 
-// Lists the stays that end on `from` or later, in order of leaving.
+// No stay ends this early, since a farm's today is never before 1970.
+const before_any_stay = Stay {
+  herd: "",
+  paddock: "",
+  arrive: Date { year: 1969, month: 1, day: 1 },
+  leave: Date { year: 1969, month: 1, day: 2 },
+}
+
+// The store starts again if it's given text that's no cursor, but doesn't say that it has. So this
+// tries the text on a copy, whose first row only a real cursor would skip.
+fn is_cursor(farm: Farm, text: Str) -> Bool {
+  if text.is_empty() { return false }
+  var stays = copy farm.stays
+
+  // allow(lost-edit): The row is only for this trial.
+  stays.put("", before_any_stay)
+  not stays.all_by(it => it.leave).page(text, 1, (_, stay) => some(stay)).items.has(before_any_stay)
+}
+
+// Lists stays in order of leaving. With neither a `from` nor a cursor, it starts at today.
 fn list(_: Worker, request: Request, wanted: Wanted) -> StaysReply {
   clock = calendar.date_at(Clock.now())
   database.read(request, state => {
     today = state.farm.today_at(clock)
-    rows = state.farm.stays.all_by(it => it.leave).from(wanted.from else today)
+    earliest = wanted.from
+      else (if is_cursor(state.farm, wanted.cursor) { before_any_stay.leave } else { today })
+    rows = state.farm.stays.all_by(it => it.leave).from(earliest)
     page = rows.page(wanted.cursor, wanted.limit, (id, stay) => {
       if wanted.matches(stay) { some(reply_for(id, stay, today)) } else { none }
     })
