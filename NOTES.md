@@ -1,7 +1,7 @@
 # Notes
 
 ## Open questions about the spec
-- Should a herd that's removed with its stays lose its past too? The ticket takes "its stays out of the plan", but rule 7 locks the past, and rule 1 counts a paddock's rest from it. So the herd is removed with all its grazing from today on, and the days that it has already grazed stay on record.
+None.
 
 ## What must always hold
 1. No herd is planned into a paddock before it has had its minimum rest, counted from both its previous stay and its `last_left`.

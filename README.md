@@ -178,12 +178,12 @@ The store also checks these on every change as the server runs. It's proved that
 - The passing of days makes no new conflict, and changes no later day's projection.
 
 **Where the proofs stop:**
-- **Requests.** Turning a request into the right edit is only tested. That includes a new paddock's starting grass and limits, `with_stays`, and dry runs. So is turning away a malformed request.
-- **Replies.** Apart from the refusals and the grass above, replies are only tested. That includes a revision's two lists, which days a projection covers, a refusal's `message`, and whether it names a stay by `id` or by `step`.
+- **Requests.** Turning a request into the right edit is only tested. That includes a new paddock's starting grass and limits, `with_stays`, and dry runs. So is turning away a malformed request, or a write with an option or a field that it doesn't take.
+- **Replies.** Apart from the refusals and the grass above, replies are only tested. That includes a revision's two lists, the pages of stays, which days a projection covers, a refusal's `message`, and whether it names a stay by `id` or by `step`.
 - **Saving.** It's only tested that an edit, revision or removal is saved whole and once, despite other requests, repeats and crashes. So is the rule that two edits made at once can't both succeed if together they break a limit.
 - **Tokens.** The proofs take the caller's role as given. That a token is needed, and that a grazier's doesn't count as the manager's, is only tested.
 - **The clock.** They trust it, and turning its time into the farm's date is only tested.
 - **The store library.** They take its word for how its tables behave. It doesn't promise that an index lists a stay only once, so the code checks at run time that none comes twice in a row.
 - **Panics and time limits.** They don't rule these out. Such a request gets an error.
 
-**The rest is only tested.** A plain model goes through generated histories of all ten kinds of edit, and of revisions with all six kinds of step, with round and uneven numbers. It's compared with the farm's rows, and with the real server over HTTP and across restarts, which covers reading each request, the replies, and the words of a conflict's message. Its farms are small, and its numbers are of everyday size. Other tests cover tokens and roles, time zones, a clock that jumps, the ends of the ranges, a full farm, lists of stays, edits made at the same time, and crashes. test/run.py tries the built server with a large farm, the largest revisions and the largest removal, and slow/largest.sh with the largest farm. test/backup.py makes and restores a backup by running the commands above.
+**The rest is only tested.** A plain model goes through generated histories of all ten kinds of edit, and of revisions with all six kinds of step, with round and uneven numbers. It's compared with the farm's rows, and with the real server over HTTP and across restarts, which covers reading each request, the replies, and the words of a conflict's message. Its farms are small, and its numbers are of everyday size. Every route that writes is sent generated options and bodies that it doesn't take, and `next` is followed through generated plans and across midnight. Other tests cover tokens and roles, time zones, a clock that jumps, the ends of the ranges, a full farm, lists of stays, edits made at the same time, and crashes. test/run.py tries the built server with a large farm, the largest revisions and the largest removal, and slow/largest.sh with the largest farm. test/backup.py makes and restores a backup by running the commands above, with no data folder, through links, with damaged backups, and with each command failing in turn.
