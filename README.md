@@ -10,7 +10,7 @@ An HTTP service for planning herd moves among paddocks. It projects each paddock
 | Setting | Meaning |
 |-|-|
 | `MANAGER_TOKENS`, `GRAZIER_TOKENS` | Comma-separated `name:token` pairs. Use long random tokens. To add or remove someone, change the list and restart |
-| `TZ` | The farm's time zone, such as `Pacific/Auckland`, which decides what day it is. The default is the machine's |
+| `TZ` | The farm's time zone, such as `Pacific/Auckland`, which decides what day it is. The default is the machine's. Give a name, since `UTC+13` means 13 hours behind UTC |
 | `HOST`, `PORT`, `DATA` | Where it listens and saves. The defaults are 127.0.0.1, 8080 and data/ |
 
 Add a paddock and a herd, and then use the ids that come back in place of PADDOCK and HERD:
@@ -95,6 +95,14 @@ Removing a herd that has stays is refused as `has_stays`, unless the request has
 - **The manager can record when a paddock was really left,** as its `last_left`, after grazing that wasn't planned or that came before the paddock was entered. It's `null` until it's given, and a date after today gets 400 `in_the_future`. A stay that begins today or later needs its rest from the later of `last_left` and the previous stay's leaving, and on a tie a refusal names the stay. A `last_left` that would leave a planned stay short is refused until that stay has been shifted. It changes no stay and no grass, so send a measured cover too. To correct it, send another date.
 - **A stay that ends today has done its grazing, and isn't judged for cover.** So a stay under way can always be ended today, and is then in the way of no measurement or other edit. It's judged again if it's extended.
 - **Days before today are locked.** A stay can be shifted or canceled through the day that it begins. After that only its day of leaving can change, to today or later, and once that day has passed nothing can. A change to a herd or a paddock applies from this morning.
+
+## Known limits
+
+- **A herd that overstays can't be extended a day late.** Once its day of leaving has passed, the stay is locked, and a new stay in the same paddock is short of rest. The manager can get round that with one revision, which lowers the paddock's `min_rest_days` to the days since the stay ended, gives its measured cover, and adds a stay from today. The rest can be put back the next day, and until then the lower one applies to every stay in that paddock.
+- **`/healthz` says `ok` even while edits get 507,** as they do when the disk is full. So a monitor should watch for 507 too.
+- **`TZ=UTC+13` means 13 hours behind UTC,** and not ahead of it. A zone's name, such as `Pacific/Auckland`, is safer, since the service won't start if that's misspelled.
+- **Very long rests can stop single edits on a very large farm.** With ten-year rests on thousands of paddocks and a very long history, single edits can get 422 `over_cpu` on a new day, until a revision has been saved.
+- **A removed herd's stay that ends today can't change,** though the refusal to cancel it says that its day of leaving can.
 
 ## The clock, and backups
 
