@@ -1,15 +1,8 @@
 import server/scenarios { day, move_clock }
-import ./main
-import ./scene { grazier, manager, north }
-
-fn with_north(settings: [Text] = [], steps: fn(Str)) {
-  scenarios.run(main.main, settings: scene.tokens + settings, () => {
-    steps("/paddocks/{manager().post("/paddocks", north).text_at("id")}")
-  })
-}
+import ./scene { grazier, manager, with_north }
 
 test "a resting paddock grows each day until it reaches its ceiling" with scenarios {
-  with_north(path => {
+  with_north(rest_days: 10, path => {
     grass = grazier().get("{path}/grass")
     expect grass.int_at("days.size") == 30
     expect grass.json_at("days.0")
@@ -20,12 +13,12 @@ test "a resting paddock grows each day until it reaches its ceiling" with scenar
 }
 
 test "the grass grows as days pass, and the past can't be asked for" with scenarios {
-  with_north(path => {
+  with_north(rest_days: 10, path => {
     move_clock(day * 4)
     expect grazier().get(path).text_at("cover_kg_per_ha") == "3200.0"
 
     // This saves the grass as it is today.
-    expect manager().post("/paddocks", north).status() == 201
+    expect manager().post("/paddocks", scene.paddock("South", rest_days: 10)).status() == 201
     expect grazier().get("/paddocks").text_at("paddocks.0.cover_kg_per_ha") == "3200.0"
     expect grazier().get("/paddocks").text_at("paddocks.1.cover_kg_per_ha") == "3000.0"
     expect grazier().get("{path}/grass?from=2027-03-04").status() == 400
@@ -35,7 +28,7 @@ test "the grass grows as days pass, and the past can't be asked for" with scenar
 }
 
 test "a projection can reach the last date there is, and no further" with scenarios {
-  with_north(path => {
+  with_north(rest_days: 10, path => {
     expect grazier().get("{path}/grass?from=9999-12-31&days=1").status() == 200
     expect grazier().get("{path}/grass?from=9999-12-31&days=2").status() == 400
     expect grazier().get("/paddocks/nowhere/grass").status() == 404
@@ -43,7 +36,7 @@ test "a projection can reach the last date there is, and no further" with scenar
 }
 
 test "the day changes at midnight in the farm's time zone" with scenarios {
-  with_north(settings: ["TZ=NZDT-13"], path => {
+  with_north(rest_days: 10, settings: ["TZ=NZDT-13"], path => {
     expect grazier().get(path).text_at("today") == "2027-03-01"  // It's 22:00 there.
     move_clock(2h)
     expect grazier().get(path).text_at("today") == "2027-03-02"

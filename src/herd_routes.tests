@@ -1,10 +1,9 @@
 import server/scenarios
-import ./main
-import ./scene { cows, grazier, signed_in }
+import ./scene { add_herd, grazier, signed_in, with_server }
 
 test "any grazier can add, change and remove a herd" with scenarios {
-  scenarios.run(main.main, settings: scene.tokens, () => {
-    path = "/herds/{grazier().post("/herds", cows).text_at("id")}"
+  with_server(() => {
+    path = "/herds/{add_herd("Cows")}"
     changed = signed_in("gil").patch(path, `{"size":60}`)
     expect changed.int_at("size") == 60 and changed.text_at("intake_kg_per_head") == "12.00"
     expect grazier().get(path).body == changed.body

@@ -4,9 +4,9 @@ import server/access_test { Customer }
 import server/request_search
 import server/scenarios { Reply, anonymous, day, move_clock, power_loss, start }
 import ./rotation
-import ./scene { grazier, manager, north, plan, signed_in }
+import ./scene { grazier, manager, plan, signed_in, with_farm, with_server }
 
-fn with_server(steps: fn()) { scenarios.run(main, settings: scene.tokens, steps) }
+const north = scene.paddock("North", rest_days: 10)
 
 test "only the manager adds a paddock" with scenarios {
   with_server(() => {
@@ -48,19 +48,17 @@ fn race(first: concurrent fn() -> Reply, second: concurrent fn() -> Reply) {
 }
 
 test "two stays that each fit can't both be added if one would lack rest" with scenarios {
-  with_server(() => {
-    ids = scene.set_up_farm()
+  with_farm(rest_days: 10, ids => {
     race(
       () => plan(ids.cows, ids.north, 1, 3),
-      () => signed_in("gil").post("/stays", scene.stay(ids.steers, ids.north, 12, 13)),
+      () => signed_in("gil").post("/stays", scene.stay(ids.heifers, ids.north, 12, 13)),
     )
     expect grazier().get("/stays").int_at("stays.size") == 1
   })
 }
 
 test "a stay and a last_left can't both be saved if the stay would lack rest" with scenarios {
-  with_server(() => {
-    ids = scene.set_up_farm()
+  with_farm(rest_days: 10, ids => {
     race(
       () => plan(ids.cows, ids.north, 10, 11),
       () => manager().patch("/paddocks/{ids.north}", `{"last_left":"2027-03-01"}`),
@@ -73,8 +71,7 @@ test "a stay and a last_left can't both be saved if the stay would lack rest" wi
 
 test "a larger herd and a higher residual can't both be saved if the grass allows just one"
     with scenarios {
-  with_server(() => {
-    ids = scene.set_up_farm()
+  with_farm(rest_days: 10, ids => {
     expect plan(ids.cows, ids.north, 1, 6).status() == 201  // It leaves 1,750 kg/ha.
     race(
       () => grazier().patch("/herds/{ids.cows}", `{"size":58}`),
@@ -88,8 +85,7 @@ test "a larger herd and a higher residual can't both be saved if the grass allow
 }
 
 test "whatever fails, an accepted stay is kept, and a retry doesn't add it twice" with scenarios {
-  with_server(() => {
-    ids = scene.set_up_farm()
+  with_farm(rest_days: 10, ids => {
     move_clock(day * 2)  // so that the first edit saves the grass of a new day too
     replies = simulate(() => tasks.map_index(2, i => add_once(ids, i)))
 
@@ -103,7 +99,7 @@ test "whatever fails, an accepted stay is kept, and a retry doesn't add it twice
     start([])
     expect grazier().get("/stays").int_at("stays.size") == 2
     expect grazier().get("/paddocks/{ids.north}").text_at("cover_kg_per_ha") == "3100.0"
-    expect plan(ids.steers, ids.north, 20, 21).text_at("error") == "short_of_rest"
+    expect plan(ids.heifers, ids.north, 20, 21).text_at("error") == "short_of_rest"
   })
 }
 
@@ -114,8 +110,8 @@ fn add_once(ids: scene.Ids, i: Int) -> Reply {
 
 // The next two tests find each route by themselves. Everyone here works on the same farm.
 fn set_up_customer(name: Str) -> Customer {
-  paddock = manager().post("/paddocks", north.replace("North", name)).text_at("id")
-  herd = grazier().post("/herds", scene.cows.replace("Cows", name)).text_at("id")
+  paddock = scene.add_paddock(name, rest_days: 10)
+  herd = scene.add_herd(name)
   stay = plan(herd, paddock, 1, 3).text_at("id")
   _ = plan(herd, paddock, 13, 19)
   _ = grazier().patch("/stays/{stay}", `{"leave":"2027-03-02"}`)
@@ -126,7 +122,7 @@ fn set_up_customer(name: Str) -> Customer {
   _ = rotation.send([measure, rotation.hold(stay, 1)], manager())
   _ = rotation.send([rotation.add(herd, paddock, 40, 41), rotation.hold(stay, -1)])
   _ = manager().post("/paddocks", north)
-  _ = grazier().post("/herds", scene.cows)
+  _ = grazier().post("/herds", scene.herd("Cows"))
   Customer {
     people: [manager(), grazier()],
     refused: [(grazier(), "POST PUT PATCH DELETE /paddocks/*")],
@@ -135,10 +131,10 @@ fn set_up_customer(name: Str) -> Customer {
 
 test "each route needs a token, and those that change a paddock need the manager's" with scenarios {
   set_time_limit(5m)
-  access_test.run(with_server, set_up_customer, [:shared("/*")])
+  access_test.run(steps => with_server(steps), set_up_customer, [:shared("/*")])
 }
 
 test "no sequence of requests breaks a rule" (seed: request_search.Seed) with scenarios {
   set_time_limit(120s)
-  request_search.run(with_server, seed, set_up_customer)
+  request_search.run(steps => with_server(steps), seed, set_up_customer)
 }

@@ -36,12 +36,12 @@ pub data Model {
   bookings: Map<Text, Booking> = Map(),
 }
 
-// This is the farm that `scene.set_up_farm` enters.
+// This is the farm that `scene.with_farm` enters, given a rest of 10 days.
 pub fn Model.sample(today: Int) -> Model {
   Model {
     today,
     fields: Map.of_pairs([("north", Field {}), ("south", Field { name: "South" })]),
-    mobs: Map.of_pairs([("cows", Mob {}), ("steers", Mob { name: "Steers" })]),
+    mobs: Map.of_pairs([("cows", Mob {}), ("heifers", Mob { name: "Heifers" })]),
   }
 }
 

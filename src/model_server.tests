@@ -4,26 +4,24 @@ import json
 import random
 import server/scenarios { Reply, day, kill, move_clock, start }
 import ./edits { Edit, NewStay, Refusal, StayChanges }
-import ./main
 import ./model as plain { Model, summary }
 import ./model_revisions { Proposal }
 import ./revisions { Step }
 import ./rotation
 import ./samples { march }
-import ./scene { grazier, manager }
+import ./scene { Ids, grazier, manager, with_farm }
 import ./units { KgPerHectare }
 
 // The server chooses its own ids, and this has them under the model's.
 type Client { ids: Map<Text, Text> = Map() }
 
-fn Client.set_up() -> Client {
-  ids = scene.set_up_farm()
+fn Client.of(ids: Ids) -> Client {
   Client {
     ids: Map.of_pairs([
       ("north", ids.north),
       ("south", ids.south),
       ("cows", ids.cows),
-      ("steers", ids.steers),
+      ("heifers", ids.heifers),
     ]),
   }
 }
@@ -98,8 +96,8 @@ fn Client.expect_to_read(self, model: Model) {
 
 test "the server accepts, refuses and shows just what the model does" (seed: u32) with scenarios {
   set_time_limit(120s)
-  scenarios.run(main.main, settings: scene.tokens, () => {
-    var client = Client.set_up()
+  with_farm(rest_days: 10, ids => {
+    var client = Client.of(ids)
     var rng = random.new(seed), model = Model.sample(today: 1)
     for step in 0..50 {
       if rng.below(4) == 0 {
@@ -186,8 +184,8 @@ fn Client.read_revision(edit self, reply: Reply, was: Model, proposal: Proposal)
 
 test "the server revises the plan, or tries to, just as the model does" (seed: u32) with scenarios {
   set_time_limit(120s)
-  scenarios.run(main.main, settings: scene.tokens, () => {
-    var client = Client.set_up()
+  with_farm(rest_days: 10, ids => {
+    var client = Client.of(ids)
     var rng = random.new(seed), model = Model.sample(today: 1)
     for turn in 0..40 {
       if rng.below(4) == 0 {

@@ -1,15 +1,8 @@
 import server/scenarios { day, move_clock }
-import ./main
-import ./scene { grazier, manager, north }
-
-fn with_north(steps: fn(Str)) {
-  scenarios.run(main.main, settings: scene.tokens, () => {
-    steps("/paddocks/{manager().post("/paddocks", north).text_at("id")}")
-  })
-}
+import ./scene { grazier, manager, with_north }
 
 test "only the manager changes or removes a paddock" with scenarios {
-  with_north(path => {
+  with_north(rest_days: 10, path => {
     expect grazier().patch(path, `{"min_rest_days":0}`).status() == 403
     expect grazier().delete(path).status() == 403
     expect grazier().get(path).int_at("min_rest_days") == 10
@@ -26,7 +19,7 @@ test "only the manager changes or removes a paddock" with scenarios {
 }
 
 test "a new regrowth applies from today, and not to the days before" with scenarios {
-  with_north(path => {
+  with_north(rest_days: 10, path => {
     move_clock(day * 2)
     expect manager().patch(path, `{"regrowth_kg_per_ha":0.5}`).text_at("cover_kg_per_ha")
       == "3100.0"
@@ -36,7 +29,7 @@ test "a new regrowth applies from today, and not to the days before" with scenar
 }
 
 test "a paddock keeps its cover when it's resized, unless that's measured too" with scenarios {
-  with_north(path => {
+  with_north(rest_days: 10, path => {
     expect manager().patch(path, `{"area_ha":0.07}`).text_at("cover_kg_per_ha") == "3000.0"
     expect manager()
         .patch(path, `{"area_ha":100000,"cover_kg_per_ha":100000}`)

@@ -1,15 +1,15 @@
 // A rotation to revise, and the steps of a revision as JSON. Days are days of March.
 import json
 import server/scenarios { Reply, TestClient }
-import ./main
 import ./samples { march }
-import ./scene { grazier, manager, plan }
+import ./scene { day_at, grazier, plan }
 
 pub data Rotation {
   north: Text,
   south: Text,
   east: Text,
   cows: Text,
+  heifers: Text,
   a: Text,
   b: Text,
   c: Text,
@@ -20,20 +20,15 @@ pub const as_planned = "A 1-3, B 3-5, C 5-7, D 7-9"
 
 // The cows go to North, South, East and North again. Each paddock needs 4 days of rest.
 pub fn with_rotation(steps: fn(Rotation)) {
-  scenarios.run(main.main, settings: scene.tokens, () => {
-    (north, south, east) = (add_paddock("North"), add_paddock("South"), add_paddock("East"))
-    cows = grazier().post("/herds", scene.cows).text_at("id")
+  scene.with_farm(rest_days: 4, farm => {
+    scene.Ids { north, south, cows, heifers } = farm
+    east = scene.add_paddock("East", rest_days: 4)
     a = plan(cows, north, 1, 3).text_at("id")
     b = plan(cows, south, 3, 5).text_at("id")
     c = plan(cows, east, 5, 7).text_at("id")
     d = plan(cows, north, 7, 9).text_at("id")
-    steps(Rotation { north, south, east, cows, a, b, c, d })
+    steps(Rotation { north, south, east, cows, heifers, a, b, c, d })
   })
-}
-
-pub fn add_paddock(name: Str) -> Text {
-  paddock = scene.north.replace("North", name).replace(`"min_rest_days":10`, `"min_rest_days":4`)
-  manager().post("/paddocks", paddock).text_at("id")
 }
 
 // Describes the stay at this path, as in "A 1-3". One that isn't of the four is "other".
@@ -42,10 +37,6 @@ pub fn Rotation.stay_at(self, reply: Reply, path: Str) -> Text {
   letters = [(@a, "A"), (@b, "B"), (@c, "C"), (@d, "D")]
   letter = letters.first_where(((id, _)) => stay.contains(id))?.1 else "other"
   "{letter} {day_at(reply, "{path}.arrive")}-{day_at(reply, "{path}.leave")}"
-}
-
-pub fn day_at(reply: Reply, path: Str) -> Text {
-  reply.text_at(path).trim_prefix("2027-03-").trim_prefix("0")
 }
 
 pub fn Rotation.stays_in(self, reply: Reply) -> Text {

@@ -1,10 +1,12 @@
 // Helpers for the tests that run the real server on a simulated network, disk and clock. A scene
-// starts on 2027-03-01.
-import json
+// starts on 2027-03-01, and its days are days of March.
+import json { Json }
+import time { Date }
 import server/scenarios { Reply, TestClient, as_user }
+import ./main
 import ./samples { march }
 
-pub const tokens: List<Text> = [
+const tokens: List<Text> = [
   "MANAGER_TOKENS=mia:mia-0123456789abcdef",
   "GRAZIER_TOKENS=gus:gus-0123456789abcdef,gil:gil-0123456789abcdef",
 ]
@@ -16,34 +18,76 @@ pub fn signed_in(name: Str) -> TestClient {
 pub fn manager() -> TestClient { signed_in("mia") }
 pub fn grazier() -> TestClient { signed_in("gus") }
 
-// It starts with 6,000 kg, grows 100 kg a day, and has to be left with 3,000 kg.
-pub const north = `{"name":"North","area_ha":2,"cover_kg_per_ha":3000,"regrowth_kg_per_ha":50,"min_rest_days":10,"residual_kg_per_ha":1500}`
-
-// It eats 600 kg a day.
-pub const cows = `{"name":"Cows","size":50,"intake_kg_per_head":12}`
-
-pub data Ids { north: Text, south: Text, cows: Text, steers: Text }
-
-// Adds two paddocks that are alike, and two herds that are alike.
-pub fn set_up_farm() -> Ids {
-  Ids {
-    north: manager().post("/paddocks", north).text_at("id"),
-    south: manager().post("/paddocks", north.replace("North", "South")).text_at("id"),
-    cows: grazier().post("/herds", cows).text_at("id"),
-    steers: grazier().post("/herds", cows.replace("Cows", "Steers")).text_at("id"),
-  }
+// With these defaults, it starts with 6,000 kg, grows 100 kg a day, and has to be left with
+// 3,000 kg. Each test gives its own rest.
+pub data PaddockBody is Json {
+  name: Text,
+  area_ha: Int = 2,
+  cover_kg_per_ha: Int = 3_000,
+  regrowth_kg_per_ha: Int = 50,
+  min_rest_days: Int,
+  residual_kg_per_ha: Int = 1_500,
+  last_left: Date? = none,
 }
 
-// The days are days of March.
-pub fn stay(herd: Str, paddock: Str, arrive: Int, leave: Int) -> Text {
+// With these defaults, it eats 600 kg a day.
+pub data HerdBody is Json { name: Text, size: Int = 50, intake_kg_per_head: Int = 12 }
+
+// These three return the body of a POST.
+pub fn paddock(name: Str, rest_days: Int) -> Text {
+  json.encode(PaddockBody { name, min_rest_days: rest_days })
+}
+
+pub fn herd(name: Str) -> Text { json.encode(HerdBody { name }) }
+
+pub fn stay(herd_id: Str, paddock_id: Str, arrive: Int, leave: Int) -> Text {
   json.object()
-    .put("herd", herd)
-    .put("paddock", paddock)
+    .put("herd", herd_id)
+    .put("paddock", paddock_id)
     .put("arrive", "{march(arrive)}")
     .put("leave", "{march(leave)}")
     .finish()
 }
 
-pub fn plan(herd: Str, paddock: Str, arrive: Int, leave: Int) -> Reply {
-  grazier().post("/stays", stay(herd, paddock, arrive, leave))
+// These two return the new id.
+pub fn add_paddock(name: Str, rest_days: Int) -> Text {
+  manager().post("/paddocks", paddock(name, rest_days)).text_at("id")
+}
+
+pub fn add_herd(name: Str) -> Text { grazier().post("/herds", herd(name)).text_at("id") }
+
+pub fn plan(herd_id: Str, paddock_id: Str, arrive: Int, leave: Int) -> Reply {
+  grazier().post("/stays", stay(herd_id, paddock_id, arrive, leave))
+}
+
+// The farm is empty.
+pub fn with_server(settings: [Text] = [], steps: fn()) {
+  scenarios.run(main.main, settings: tokens + settings, steps)
+}
+
+// The farm has one paddock, whose path `steps` is given.
+pub fn with_north(rest_days: Int, settings: [Text] = [], steps: fn(Str)) {
+  with_server(settings, () => steps("/paddocks/{add_paddock("North", rest_days)}"))
+}
+
+pub data Ids { north: Text, south: Text, cows: Text, heifers: Text }
+
+// The farm has two paddocks that are alike, and two herds that are alike.
+pub fn with_farm(rest_days: Int, steps: fn(Ids)) {
+  with_server(() => steps(Ids {
+    north: add_paddock("North", rest_days),
+    south: add_paddock("South", rest_days),
+    cows: add_herd("Cows"),
+    heifers: add_herd("Heifers"),
+  }))
+}
+
+// The same farm has one stay, of the cows in North, whose id `steps` is given too.
+pub fn with_one_stay(rest_days: Int, arrive: Int, leave: Int, steps: fn(Ids, Str)) {
+  with_farm(rest_days, ids => steps(ids, plan(ids.cows, ids.north, arrive, leave).text_at("id")))
+}
+
+// The day of March at this path in the reply.
+pub fn day_at(reply: Reply, path: Str) -> Text {
+  reply.text_at(path).trim_prefix("2027-03-").trim_prefix("0")
 }

@@ -1,10 +1,9 @@
 // Removing a herd along with its stays. Days are days of March.
 import tasks
 import server/scenarios { Reply, TestClient, anonymous, day, kill, move_clock, power_loss, start }
-import ./main
-import ./rotation { add_paddock, day_at }
+import ./rotation
 import ./samples { march }
-import ./scene { grazier, manager, plan }
+import ./scene { add_herd, day_at, grazier, manager, plan }
 
 with scenarios
 
@@ -15,18 +14,13 @@ const without_cows = "Heifers: E 9-11"
 
 // The cows go to North and South, and then the heifers to North. Each needs 4 days of rest.
 fn with_two_herds(steps: fn(Sale)) {
-  scenarios.run(main.main, settings: scene.tokens, () => {
-    (north, south) = (add_paddock("North"), add_paddock("South"))
-    (cows, heifers) = (add_herd("Cows"), add_herd("Heifers"))
+  scene.with_farm(rest_days: 4, farm => {
+    scene.Ids { north, south, cows, heifers } = farm
     a = plan(cows, north, 3, 5).text_at("id")
     b = plan(cows, south, 5, 7).text_at("id")
     e = plan(heifers, north, 9, 11).text_at("id")
     steps(Sale { north, south, cows, heifers, a, b, e })
   })
-}
-
-fn add_herd(name: Str) -> Text {
-  grazier().post("/herds", scene.cows.replace("Cows", name)).text_at("id")
 }
 
 fn remove(herd: Str, caller: TestClient = grazier()) -> Reply {

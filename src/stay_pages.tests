@@ -1,27 +1,10 @@
 // Listing stays a page at a time. Days are days of March.
 import random
 import server/scenarios { Reply, day, move_clock }
-import ./main
-import ./rotation { add_paddock, day_at }
 import ./samples { march }
-import ./scene { Ids, grazier, plan }
+import ./scene { Ids, day_at, grazier, plan, with_one_stay }
 
 with scenarios
-
-// The cows are in North on the 3rd to the 5th. Each paddock needs 4 days of rest.
-fn with_one_stay(steps: fn(Ids)) {
-  scenarios.run(main.main, settings: scene.tokens, () => {
-    ids = Ids {
-      north: add_paddock("North"),
-      south: add_paddock("South"),
-      cows: grazier().post("/herds", scene.cows).text_at("id"),
-      steers: grazier().post("/herds", scene.cows.replace("Cows", "Steers")).text_at("id"),
-    }
-
-    expect plan(ids.cows, ids.north, 3, 5).status() == 201
-    steps(ids)
-  })
-}
 
 fn list(query: Str) -> Reply { grazier().get("/stays?{query}") }
 
@@ -31,7 +14,7 @@ fn leaving(page: Reply) -> Text {
 }
 
 test "a cursor goes on from a page of past stays, unless there's a later `from`" {
-  with_one_stay(ids => {
+  with_one_stay(rest_days: 4, arrive: 3, leave: 5, (ids, _) => {
     for arrive in [6, 11, 16, 25] {
       expect plan(ids.cows, ids.south, arrive, arrive + 1).status() == 201
     }
@@ -53,8 +36,8 @@ test "a cursor goes on from a page of past stays, unless there's a later `from`"
 
 test "a cursor goes on after midnight, even if the stay that it stopped at has changed" {
   is_extended = each(false, true)
-  with_one_stay(ids => {
-    other = plan(ids.steers, ids.south, 3, 5).text_at("id")
+  with_one_stay(rest_days: 4, arrive: 3, leave: 5, (ids, _) => {
+    other = plan(ids.heifers, ids.south, 3, 5).text_at("id")
     expect plan(ids.cows, ids.south, 10, 11).status() == 201
     move_clock(day * 4)
     first = list("limit=1")
@@ -76,11 +59,10 @@ test "a cursor goes on after midnight, even if the stay that it stopped at has c
 data Planned { id: Text, herd: Text, paddock: Text, leave: Int }
 
 // Adds stays that are small enough to fit, of which many end on the same day as another.
-fn plan_at_random(ids: Ids, edit rng: random.Rng) -> List<Planned> {
-  first = list("").text_at("stays.0.id")
-  var planned: List<Planned> = [Planned { id: first, herd: ids.cows, paddock: ids.north, leave: 5 }]
+fn plan_at_random(ids: Ids, a: Str, edit rng: random.Rng) -> List<Planned> {
+  var planned: List<Planned> = [Planned { id: a, herd: ids.cows, paddock: ids.north, leave: 5 }]
   for _ in 0..16 {
-    herd = [ids.cows, ids.steers][rng.below(2)]
+    herd = [ids.cows, ids.heifers][rng.below(2)]
     paddock = [ids.north, ids.south][rng.below(2)]
     leave = 5 * (1 + rng.below(6))
     added = plan(herd, paddock, leave - 1, leave)
@@ -96,9 +78,9 @@ test "following `next` gives each stay that the first page asked for, once and i
   seed: u32,
   text: Text,
 ) {
-  with_one_stay(ids => {
+  with_one_stay(rest_days: 4, arrive: 3, leave: 5, (ids, a) => {
     var rng = random.new(seed), today = 1
-    planned = plan_at_random(ids, edit rng)
+    planned = plan_at_random(ids, a, edit rng)
     while today <= 31 {
       from = if rng.below(2) == 0 { some(today + 5 - rng.below(25)) } else { none }
       herd = if rng.below(3) == 0 { ids.cows } else { "" }

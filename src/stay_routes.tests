@@ -1,13 +1,8 @@
 import server/scenarios
-import ./main
-import ./scene { Ids, grazier, manager, plan }
-
-fn with_farm(steps: fn(Ids)) {
-  scenarios.run(main.main, settings: scene.tokens, () => steps(scene.set_up_farm()))
-}
+import ./scene { grazier, manager, plan, with_farm }
 
 test "a stay shows in its paddock's projection" with scenarios {
-  with_farm(ids => {
+  with_farm(rest_days: 10, ids => {
     added = plan(ids.cows, ids.north, 2, 4)
     expect added.status() == 201
       and grazier().get("/stays/{added.text_at("id")}").body == added.body
@@ -23,16 +18,16 @@ test "a stay shows in its paddock's projection" with scenarios {
 }
 
 test "a refusal names the later stay and the cover that it would lack" with scenarios {
-  with_farm(ids => {
+  with_farm(rest_days: 10, ids => {
     expect plan(ids.cows, ids.north, 1, 3).status() == 201
-    later = plan(ids.steers, ids.north, 13, 19).text_at("id")
+    later = plan(ids.heifers, ids.north, 13, 19).text_at("id")
 
     refused = grazier().patch("/herds/{ids.cows}", `{"size":51}`)
     expect refused.status() == 409 and refused.text_at("error") == "short_of_cover"
-    expect refused.text_at("stay.id") == later and refused.text_at("stay.herd") == ids.steers
+    expect refused.text_at("stay.id") == later and refused.text_at("stay.herd") == ids.heifers
     expect refused.json_at("shortfall") == `{"kg":24.000,"kg_per_ha":12.0}`
     expect refused.text_at("message")
-      == "The stay of Steers in North from 2027-03-13 to 2027-03-19 would be 12.0 kg/ha short of the residual cover."
+      == "The stay of Heifers in North from 2027-03-13 to 2027-03-19 would be 12.0 kg/ha short of the residual cover."
     expect grazier().get("/herds/{ids.cows}").int_at("size") == 50
 
     // It's measured against the paddock as the edit would leave it, and rounded up.
@@ -42,8 +37,8 @@ test "a refusal names the later stay and the cover that it would lack" with scen
 }
 
 test "a refusal names the later stay and the rest that it would lack" with scenarios {
-  with_farm(ids => {
-    later = plan(ids.steers, ids.north, 10, 11).text_at("id")
+  with_farm(rest_days: 10, ids => {
+    later = plan(ids.heifers, ids.north, 10, 11).text_at("id")
     refused = plan(ids.cows, ids.north, 1, 3)
     expect refused.status() == 409 and refused.text_at("error") == "short_of_rest"
     expect refused.text_at("stay.id") == later and refused.json_at("shortfall") == `{"days":3}`
@@ -53,9 +48,9 @@ test "a refusal names the later stay and the rest that it would lack" with scena
 }
 
 test "a refusal says how many days two stays would share" with scenarios {
-  with_farm(ids => {
+  with_farm(rest_days: 10, ids => {
     first = plan(ids.cows, ids.north, 2, 7).text_at("id")
-    inside = plan(ids.steers, ids.north, 3, 5)
+    inside = plan(ids.heifers, ids.north, 3, 5)
     expect inside.text_at("error") == "paddock_occupied" and inside.int_at("shortfall.days") == 2
 
     elsewhere = plan(ids.cows, ids.south, 6, 9)
@@ -65,7 +60,7 @@ test "a refusal says how many days two stays would share" with scenarios {
 }
 
 test "any grazier shifts or cancels a stay, until it's locked" with scenarios {
-  with_farm(ids => {
+  with_farm(rest_days: 10, ids => {
     first = "/stays/{plan(ids.cows, ids.north, 1, 3).text_at("id")}"
     second = "/stays/{plan(ids.cows, ids.north, 20, 21).text_at("id")}"
     gil = scene.signed_in("gil")
@@ -87,9 +82,9 @@ test "any grazier shifts or cancels a stay, until it's locked" with scenarios {
 
 test "a stay is locked once it's over, though nothing has been saved since it was planned"
     with scenarios {
-  with_farm(ids => {
+  with_farm(rest_days: 10, ids => {
     expect plan(ids.cows, ids.north, 1, 3).status() == 201
-    path = "/stays/{plan(ids.steers, ids.south, 2, 4).text_at("id")}"
+    path = "/stays/{plan(ids.heifers, ids.south, 2, 4).text_at("id")}"
     scenarios.move_clock(scenarios.day * 9)
     refused = grazier().delete(path)
     expect refused.status() == 409 and refused.text_at("error") == "stay_over"
@@ -97,8 +92,8 @@ test "a stay is locked once it's over, though nothing has been saved since it wa
 }
 
 test "stays are listed by herd, paddock and date, a page at a time" with scenarios {
-  with_farm(ids => {
-    third = plan(ids.steers, ids.north, 20, 21).text_at("id")
+  with_farm(rest_days: 10, ids => {
+    third = plan(ids.heifers, ids.north, 20, 21).text_at("id")
     first = plan(ids.cows, ids.north, 1, 3).text_at("id")
     second = plan(ids.cows, ids.south, 3, 5).text_at("id")
 

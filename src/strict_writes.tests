@@ -1,22 +1,10 @@
 // Writes that come with something that their route doesn't take. Days are days of March.
 import json
 import server/scenarios { Reply, TestClient, anonymous }
-import ./main
-import ./rotation { add_paddock }
-import ./scene { grazier, manager, plan }
+import ./rotation
+import ./scene { Ids, grazier, manager, with_one_stay }
 
 with scenarios
-
-data Ids { north: Text, south: Text, cows: Text, a: Text }
-
-// The cows have stay A in North, and South has no stays.
-fn with_one_stay(steps: fn(Ids)) {
-  scenarios.run(main.main, settings: scene.tokens, () => {
-    (north, south) = (add_paddock("North"), add_paddock("South"))
-    cows = grazier().post("/herds", scene.cows).text_at("id")
-    steps(Ids { north, south, cows, a: plan(cows, north, 3, 5).text_at("id") })
-  })
-}
 
 fn whole_farm() -> List<Text> {
   ["/paddocks", "/herds", "/stays"].map(path => grazier().get(path).body)
@@ -28,44 +16,44 @@ fn expect_unknown(reply: Reply, name: Str) {
 }
 
 test "a dry run in a revision's query is refused, and one in its body is tried" {
-  with_one_stay(ids => {
+  with_one_stay(rest_days: 4, arrive: 3, leave: 5, (ids, a) => {
     was = whole_farm()
-    body = "\{\"steps\":[{rotation.cancel(ids.a)}]}"
+    body = "\{\"steps\":[{rotation.cancel(a)}]}"
     for query in ["dry_run=true", "dry_run=false", "dry_run=", "dry_run"] {
       expect_unknown(grazier().post("/revisions?{query}", body), "dry_run")
       expect anonymous().post("/revisions?{query}", body).status() == 401
     }
 
-    tried = rotation.dry_run([rotation.cancel(ids.a)])
-    expect tried.status() == 200 and tried.text_at("canceled.0") == ids.a
+    tried = rotation.dry_run([rotation.cancel(a)])
+    expect tried.status() == 200 and tried.text_at("canceled.0") == a
     expect whole_farm() == was
   })
 }
 
 test "a removal refuses an option that it doesn't take, and a read ignores one" {
-  with_one_stay(ids => {
+  with_one_stay(rest_days: 4, arrive: 3, leave: 5, (ids, a) => {
     was = whole_farm()
     expect_unknown(grazier().delete("/herds/{ids.cows}?with_stays=true&dry_run=true"), "dry_run")
     expect_unknown(manager().delete("/paddocks/{ids.south}?with_stays=true"), "with_stays")
     expect grazier().delete("/paddocks/{ids.south}?with_stays=true").status() == 403
-    expect grazier().get("/stays?dry_run=true").text_at("stays.0.id") == ids.a
+    expect grazier().get("/stays?dry_run=true").text_at("stays.0.id") == a
     expect whole_farm() == was
   })
 }
 
 test "a DELETE with a body is refused, unless that's an empty object" {
-  with_one_stay(ids => {
+  with_one_stay(rest_days: 4, arrive: 3, leave: 5, (ids, a) => {
     was = whole_farm()
     (keyed, sale) =
       (grazier().with_header("idempotency-key", "sale"), "/herds/{ids.cows}?with_stays=true")
     expect_unknown(keyed.call("DELETE", sale, `{"dry_run": true}`), "dry_run")
-    for path in ["/stays/{ids.a}", "/paddocks/{ids.south}"] {
+    for path in ["/stays/{a}", "/paddocks/{ids.south}"] {
       expect_unknown(manager().call("DELETE", path, `{"dry_run": true}`), "dry_run")
       expect manager().call("DELETE", path, "dry_run=true", :form).status() == 400
     }
 
     expect whole_farm() == was
-    expect grazier().call("DELETE", "/stays/{ids.a}", `{}`).status() == 204
+    expect grazier().call("DELETE", "/stays/{a}", `{}`).status() == 204
     expect keyed.delete(sale).status() == 204
   })
 }
@@ -74,17 +62,17 @@ test "a DELETE with a body is refused, unless that's an empty object" {
 data Write { method: Text, route: Text, id: Text = "", body: Text = "", options: List<Text> = [] }
 
 // A request for each route that writes. They all work, if they're sent in this order.
-fn every_write(ids: Ids) -> List<Write> {
-  revision = "\{\"steps\":[{rotation.hold(ids.a, 1)}]}"
+fn every_write(ids: Ids, a: Str) -> List<Write> {
+  revision = "\{\"steps\":[{rotation.hold(a, 1)}]}"
   writes: List<Write> = [
-    Write { method: "POST", route: "/paddocks", body: scene.north },
+    Write { method: "POST", route: "/paddocks", body: scene.paddock("East", rest_days: 10) },
     Write { method: "PATCH", route: "/paddocks/:id", id: ids.north, body: `{"name":"Top"}` },
-    Write { method: "POST", route: "/herds", body: scene.cows },
+    Write { method: "POST", route: "/herds", body: scene.herd("Ewes") },
     Write { method: "PATCH", route: "/herds/:id", id: ids.cows, body: `{"size":40}` },
     Write { method: "POST", route: "/stays", body: scene.stay(ids.cows, ids.north, 20, 21) },
-    Write { method: "PATCH", route: "/stays/:id", id: ids.a, body: `{"leave":"2027-03-04"}` },
+    Write { method: "PATCH", route: "/stays/:id", id: a, body: `{"leave":"2027-03-04"}` },
     Write { method: "POST", route: "/revisions", body: revision },
-    Write { method: "DELETE", route: "/stays/:id", id: ids.a },
+    Write { method: "DELETE", route: "/stays/:id", id: a },
     Write { method: "DELETE", route: "/herds/:id", id: ids.cows, options: ["with_stays=true"] },
     Write { method: "DELETE", route: "/paddocks/:id", id: ids.south },
   ]
@@ -104,8 +92,8 @@ fn Write.send(self, caller: TestClient = manager()) -> Reply {
 
 // Has `spoil` send its variants of every write, which may neither save anything nor use up a key.
 fn expect_nothing_saved(spoil: fn(Write)) {
-  with_one_stay(ids => {
-    (writes, was) = (every_write(ids), scenarios.stored_rows())
+  with_one_stay(rest_days: 4, arrive: 3, leave: 5, (ids, a) => {
+    (writes, was) = (every_write(ids, a), scenarios.stored_rows())
     for write in writes { spoil(write) }
     expect scenarios.stored_rows() == was
     for write in writes { expect write.send().status() is 200 | 201 | 204 }
