@@ -3,7 +3,7 @@ import tasks
 import server/access_test { Customer }
 import server/request_search
 import server/scenarios { Reply, anonymous, day, move_clock, power_loss, start }
-import ./rotation
+import ./revision_steps
 import ./scene { grazier, manager, plan, signed_in, with_farm, with_server }
 
 const north = scene.paddock("North", rest_days: 10)
@@ -118,9 +118,12 @@ fn set_up_customer(name: Str) -> Customer {
   _ = grazier().patch("/herds/{herd}", `{"size":51}`)
   _ = manager().patch("/paddocks/{paddock}", `{"min_rest_days":11,"ceiling_kg_per_ha":4500}`)
   _ = manager().patch("/paddocks/{paddock}", `{"last_left":"2027-02-01"}`)
-  measure = rotation.step("change_paddock", paddock, `"cover_kg_per_ha":3500`)
-  _ = rotation.send([measure, rotation.hold(stay, 1)], manager())
-  _ = rotation.send([rotation.add(herd, paddock, 40, 41), rotation.hold(stay, -1)])
+  measure = revision_steps.step("change_paddock", paddock, `"cover_kg_per_ha":3500`)
+  _ = revision_steps.send([measure, revision_steps.hold(stay, 1)], manager())
+  _ = revision_steps.send([
+    revision_steps.add(herd, paddock, 40, 41),
+    revision_steps.hold(stay, -1),
+  ])
   _ = manager().post("/paddocks", north)
   _ = grazier().post("/herds", scene.herd("Cows"))
   Customer {

@@ -7,7 +7,7 @@ import ./edits { Edit, NewStay, Refusal, StayChanges }
 import ./model as plain { Model, summary }
 import ./model_revisions { Proposal }
 import ./revisions { Step }
-import ./rotation
+import ./revision_steps
 import ./samples { march }
 import ./scene { Ids, grazier, manager, with_farm }
 import ./units { KgPerHectare }
@@ -144,7 +144,7 @@ fn Client.step_json(self, step: Step) -> Text {
       ..changes,
       paddock: changes.paddock.map(to => @id(to)),
     }))
-    :cancel_stay(id) => rotation.cancel(@id(id))
+    :cancel_stay(id) => revision_steps.cancel(@id(id))
     :change_herd(id, changes) => @step_on(id, "change_herd", json.encode(changes))
     :change_paddock(id, changes) => @step_on(id, "change_paddock", json.encode(changes))
     :hold(id, hold) => @step_on(id, "hold", json.encode(hold))
@@ -152,7 +152,7 @@ fn Client.step_json(self, step: Step) -> Text {
 }
 
 fn Client.step_on(self, id: Str, kind: Str, object: Str) -> Text {
-  rotation.step(kind, @id(id), members(object)).replace(",}", "}")
+  revision_steps.step(kind, @id(id), members(object)).replace(",}", "}")
 }
 
 // Checks an accepted revision's two lists, and learns the ids of the stays that it added.
@@ -196,10 +196,10 @@ test "the server revises the plan, or tries to, just as the model does" (seed: u
 
       proposal = model_revisions.propose(model, edit rng, "new{turn}")
       steps = proposal.steps.map(step => client.step_json(step))
-      tried = rotation.dry_run(steps, manager())
+      tried = revision_steps.dry_run(steps, manager())
       client.expect_to_read(model)
 
-      reply = rotation.send(steps, manager())
+      reply = revision_steps.send(steps, manager())
       adds_a_stay = reply.status() == 200 and proposal.steps.any(step => step is :add_stay(_, _))
       expect tried.status() == reply.status() and (tried.body == reply.body) != adds_a_stay
       if proposal.forbidden is some(number) {

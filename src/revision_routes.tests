@@ -1,6 +1,7 @@
 import server/scenarios { day, move_clock }
-import ./rotation { add, as_planned, cancel, dry_run, hold, send, step, with_rotation }
-import ./scene { grazier, manager }
+import ./revision_steps { add, cancel, dry_run, hold, send, step }
+import ./rotation { as_planned, with_rotation }
+import ./scene { Lettered, grazier, manager }
 
 with scenarios
 

@@ -1,8 +1,6 @@
-// A rotation to revise, and the steps of a revision as JSON. Days are days of March.
-import json
-import server/scenarios { Reply, TestClient }
+// A rotation to revise. Days are days of March.
 import ./samples { march }
-import ./scene { day_at, grazier, plan }
+import ./scene { Lettered, grazier, plan }
 
 pub data Rotation {
   north: Text,
@@ -31,40 +29,8 @@ pub fn with_rotation(steps: fn(Rotation)) {
   })
 }
 
-// Describes the stay at this path, as in "A 1-3". One that isn't of the four is "other".
-pub fn Rotation.stay_at(self, reply: Reply, path: Str) -> Text {
-  stay = reply.json_at(path)
-  letters = [(@a, "A"), (@b, "B"), (@c, "C"), (@d, "D")]
-  letter = letters.first_where(((id, _)) => stay.contains(id))?.1 else "other"
-  "{letter} {day_at(reply, "{path}.arrive")}-{day_at(reply, "{path}.leave")}"
-}
-
-pub fn Rotation.stays_in(self, reply: Reply) -> Text {
-  expect reply.status() == 200
-  List.filled_by(reply.int_at("stays.size"), i => @stay_at(reply, "stays.{i}")).join(", ")
+pub Rotation is Lettered {
+  fn letters(self) -> List<(Text, Text)> { [(@a, "A"), (@b, "B"), (@c, "C"), (@d, "D")] }
 }
 
 pub fn Rotation.saved(self) -> Text { @stays_in(grazier().get("/stays?from={march(1)}")) }
-
-pub fn send(steps: [Text], caller: TestClient = grazier()) -> Reply {
-  caller.post("/revisions", "\{\"steps\":[{steps.join(",")}]}")
-}
-
-pub fn dry_run(steps: [Text], caller: TestClient = grazier()) -> Reply {
-  caller.post("/revisions", "\{\"dry_run\":true,\"steps\":[{steps.join(",")}]}")
-}
-
-// `fields` are JSON members, such as `"size":40`.
-pub fn step(kind: Str, id: Str, fields: Str) -> Text {
-  "\{\"do\":\"{kind}\",\"id\":\"{id}\",{fields}}"
-}
-
-pub fn hold(id: Str, days: Int) -> Text { step("hold", id, "\"days\":{days}") }
-
-pub fn cancel(id: Str) -> Text {
-  json.object().put("id", id).put("do", "cancel_stay").finish()
-}
-
-pub fn add(herd: Str, paddock: Str, arrive: Int, leave: Int) -> Text {
-  scene.stay(herd, paddock, arrive, leave).replace("\{", `{"do":"add_stay",`)
-}

@@ -91,3 +91,22 @@ pub fn with_one_stay(rest_days: Int, arrive: Int, leave: Int, steps: fn(Ids, Str
 pub fn day_at(reply: Reply, path: Str) -> Text {
   reply.text_at(path).trim_prefix("2027-03-").trim_prefix("0")
 }
+
+// The ids of a farm whose stays are known by letters.
+pub trait Lettered {
+  // Each stay's id, with its letter.
+  letters(self) -> List<(Text, Text)>
+}
+
+// Describes the stay at this path, as in "A 1-3". One that has no letter is "other".
+pub fn Lettered.stay_at(self, reply: Reply, path: Str) -> Text {
+  stay = reply.json_at(path)
+  letters = @letters()
+  letter = letters.first_where(((id, _)) => stay.contains("\"id\":\"{id}\""))?.1 else "other"
+  "{letter} {day_at(reply, "{path}.arrive")}-{day_at(reply, "{path}.leave")}"
+}
+
+pub fn Lettered.stays_in(self, reply: Reply) -> Text {
+  expect reply.status() == 200
+  List.filled_by(reply.int_at("stays.size"), i => @stay_at(reply, "stays.{i}")).join(", ")
+}

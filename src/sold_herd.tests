@@ -1,13 +1,17 @@
 // Removing a herd along with its stays. Days are days of March.
 import tasks
 import server/scenarios { Reply, TestClient, anonymous, day, kill, move_clock, power_loss, start }
-import ./rotation
+import ./revision_steps { add, hold, send, step }
 import ./samples { march }
-import ./scene { add_herd, day_at, grazier, manager, plan }
+import ./scene { Lettered, add_herd, grazier, manager, plan }
 
 with scenarios
 
 data Sale { north: Text, south: Text, cows: Text, heifers: Text, a: Text, b: Text, e: Text }
+
+Sale is Lettered {
+  fn letters(self) -> List<(Text, Text)> { [(@a, "A"), (@b, "B"), (@e, "E")] }
+}
 
 const as_planned = "Cows, Heifers: A 3-5, B 5-7, E 9-11"
 const without_cows = "Heifers: E 9-11"
@@ -32,16 +36,6 @@ fn Sale.saved(self) -> Text {
   (herds, stays) = (grazier().get("/herds"), grazier().get("/stays?from={march(1)}"))
   names = List.filled_by(herds.int_at("herds.size"), i => herds.text_at("herds.{i}.name"))
   "{names.sorted().join(", ")}: {@stays_in(stays)}"
-}
-
-fn Sale.stays_in(self, reply: Reply) -> Text {
-  letters = Map.of_pairs([(@a, "A"), (@b, "B"), (@e, "E")])
-  stays = List.filled_by(reply.int_at("stays.size"), i => {
-    letter = letters.get(reply.text_at("stays.{i}.id")) else "other"
-    "{letter} {day_at(reply, "stays.{i}.arrive")}-{day_at(reply, "stays.{i}.leave")}"
-  })
-
-  stays.join(", ")
 }
 
 fn projected(paddock: Str, date: Int, field: Str = "morning_kg_per_ha") -> Text {
@@ -69,9 +63,9 @@ fn expect_no_cows(ids: Sale) {
   expect refusal(remove(ids.cows)) == "404 not_found"
   expect refusal(plan(ids.cows, ids.south, 20, 22)) == "400 unknown_herd"
 
-  added = rotation.send([rotation.add(ids.cows, ids.south, 20, 22)])
+  added = send([add(ids.cows, ids.south, 20, 22)])
   expect refusal(added) == "400 unknown_herd" and added.int_at("step") == 1
-  changed = rotation.send([rotation.step("change_herd", ids.cows, `"size":40`)])
+  changed = send([step("change_herd", ids.cows, `"size":40`)])
   expect refusal(changed) == "404 not_found" and changed.int_at("step") == 1
 }
 
@@ -166,11 +160,11 @@ test "a removed herd's last stay can be read, but can't be given more days" {
     expect remove(ids.cows).status() == 204
     expect grazier().get("/stays/{ids.b}").text_at("status") == "under_way"
 
-    shift = rotation.step("shift_stay", ids.b, `"leave":"2027-03-07"`)
+    shift = step("shift_stay", ids.b, `"leave":"2027-03-07"`)
     for reply in [
       grazier().patch("/stays/{ids.b}", `{"leave":"2027-03-07"}`),
-      rotation.send([shift]),
-      rotation.send([rotation.hold(ids.b, 1)]),
+      send([shift]),
+      send([hold(ids.b, 1)]),
     ] {
       expect refusal(reply) == "400 unknown_herd"
     }

@@ -1,7 +1,7 @@
 // Writes that come with something that their route doesn't take. Days are days of March.
 import json
 import server/scenarios { Reply, TestClient, anonymous }
-import ./rotation
+import ./revision_steps
 import ./scene { Ids, grazier, manager, with_one_stay }
 
 with scenarios
@@ -18,13 +18,13 @@ fn expect_unknown(reply: Reply, name: Str) {
 test "a dry run in a revision's query is refused, and one in its body is tried" {
   with_one_stay(rest_days: 4, arrive: 3, leave: 5, (ids, a) => {
     was = whole_farm()
-    body = "\{\"steps\":[{rotation.cancel(a)}]}"
+    body = "\{\"steps\":[{revision_steps.cancel(a)}]}"
     for query in ["dry_run=true", "dry_run=false", "dry_run=", "dry_run"] {
       expect_unknown(grazier().post("/revisions?{query}", body), "dry_run")
       expect anonymous().post("/revisions?{query}", body).status() == 401
     }
 
-    tried = rotation.dry_run([rotation.cancel(a)])
+    tried = revision_steps.dry_run([revision_steps.cancel(a)])
     expect tried.status() == 200 and tried.text_at("canceled.0") == a
     expect whole_farm() == was
   })
@@ -63,7 +63,7 @@ data Write { method: Text, route: Text, id: Text = "", body: Text = "", options:
 
 // A request for each route that writes. They all work, if they're sent in this order.
 fn every_write(ids: Ids, a: Str) -> List<Write> {
-  revision = "\{\"steps\":[{rotation.hold(a, 1)}]}"
+  revision = "\{\"steps\":[{revision_steps.hold(a, 1)}]}"
   writes: List<Write> = [
     Write { method: "POST", route: "/paddocks", body: scene.paddock("East", rest_days: 10) },
     Write { method: "PATCH", route: "/paddocks/:id", id: ids.north, body: `{"name":"Top"}` },

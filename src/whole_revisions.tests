@@ -1,8 +1,9 @@
 // A revision is saved whole and once, whatever happens at the same time.
 import tasks
 import server/scenarios { Reply, kill, power_loss, start }
-import ./rotation { Rotation, as_planned, dry_run, hold, send, step, with_rotation }
-import ./scene { grazier, signed_in }
+import ./revision_steps { add, cancel, dry_run, hold, send, step }
+import ./rotation { Rotation, as_planned, with_rotation }
+import ./scene { Lettered, grazier, signed_in }
 
 with scenarios
 
@@ -58,8 +59,8 @@ test "whatever fails, a revision is saved whole or not at all, and a retry doesn
     steps = [
       hold(ids.a, 3),
       step("change_herd", ids.cows, `"size":40`),
-      rotation.cancel(ids.c),
-      rotation.add(ids.cows, ids.east, 20, 22),
+      cancel(ids.c),
+      add(ids.cows, ids.east, 20, 22),
     ]
     caller = grazier().with_header("idempotency-key", "key-1")
     reply = simulate(() => send(steps, caller))
