@@ -6,21 +6,19 @@ A script can't set the clock, so a time zone puts it a day ahead. src/clock.test
 """
 import gzip
 import itertools
-import json
 import os
 import re
 import shutil
 import subprocess
 import tempfile
-from contextlib import contextmanager
 from datetime import datetime, timedelta, timezone
-from http.client import HTTPConnection
 from pathlib import Path
+
+from service import MANAGER, call, running
 
 README = (Path(__file__).resolve().parent.parent / "README.md").read_text()
 TOP = Path.cwd()
 BACKUP = Path("backup.tar.gz")
-TOKEN = "manager-token-for-tests"
 RIGHT, AHEAD = "WEST12", "EAST-12"
 NORTH = dict(name="North", area_ha=2, cover_kg_per_ha=3000, regrowth_kg_per_ha=50,
              min_rest_days=10, residual_kg_per_ha=1500)
@@ -45,28 +43,9 @@ def enter_empty_folder():
     os.chdir(tempfile.mkdtemp(dir=TOP))
 
 
-@contextmanager
-def service(zone=RIGHT, data="data"):
-    settings = dict(os.environ, DATA=str(data), TZ=zone, MANAGER_TOKENS=f"mia:{TOKEN}")
-    with open("server.log", "a") as log:
-        server = subprocess.Popen([os.environ["PROGRAM"]], env=settings, stdout=subprocess.PIPE, stderr=log)
-    try:
-        assert server.stdout.readline().startswith(b"ready"), "the server didn't start"
-        yield
-        server.terminate()
-        assert server.wait(20) == 0, "the server didn't stop cleanly"
-    finally:
-        server.kill()
-
-
 def send(method, path, body=None):
-    connection = HTTPConnection("127.0.0.1", int(os.environ["PORT"]), timeout=60)
-    headers = {"authorization": f"Bearer {TOKEN}", "content-type": "application/json"}
-    connection.request(method, path, body and json.dumps(body), headers)
-    response = connection.getresponse()
-    reply = json.loads(response.read())
-    connection.close()
-    assert response.status in (200, 201), (method, path, response.status, reply)
+    status, reply = call(method, path, body, MANAGER)
+    assert status in (200, 201), (method, path, status, reply)
     return reply
 
 
@@ -84,23 +63,23 @@ def herds():
 
 def cure_a_clock_that_was_ahead():
     began = right_date()
-    with service(RIGHT):
+    with running(RIGHT):
         north = "/paddocks/" + send("POST", "/paddocks", dict(NORTH, last_left=began))["id"]
         cows = "/herds/" + send("POST", "/herds", COWS)["id"]
     follow("To make a backup")
 
-    with service(AHEAD):
+    with running(AHEAD):
         send("PATCH", cows, dict(size=40))
-    with service(RIGHT):
+    with running(RIGHT):
         assert send("GET", north)["today"] > began, "the edit didn't lock the day"
     follow("To restore one")
 
-    with service(RIGHT):
+    with running(RIGHT):
         restored = send("GET", north)
         assert began <= restored["today"] <= right_date(), restored  # Midnight may have passed.
         assert restored["last_left"] == began and send("GET", cows)["size"] == 50
         send("PATCH", cows, dict(size=45))
-    with service(RIGHT):
+    with running(RIGHT):
         assert send("GET", cows)["size"] == 45
 
 
@@ -109,7 +88,7 @@ def restore_on_a_new_machine():
         paddocks = [(paddock["id"], paddock["name"]) for paddock in send("GET", "/paddocks")["paddocks"]]
         return paddocks, send("GET", "/herds"), send("GET", "/stays")
 
-    with service():
+    with running(RIGHT):
         north = send("POST", "/paddocks", NORTH)["id"]
         send("POST", "/paddocks", dict(NORTH, name="South"))
         send("POST", "/stays", dict(herd=add_herd("Cows"), paddock=north, arrive="9000-03-03", leave="9000-03-05"))
@@ -120,27 +99,27 @@ def restore_on_a_new_machine():
     enter_empty_folder()
     shutil.copy(backup, BACKUP)
     follow("To restore one")
-    with service():
+    with running(RIGHT):
         assert farm() == saved
 
 
 def restore_after_a_failed_try():
-    with service():
+    with running(RIGHT):
         add_herd("Cows")
     follow("To make a backup")
-    with service():
+    with running(RIGHT):
         add_herd("Heifers")
 
     whole = BACKUP.read_bytes()
     BACKUP.write_bytes(whole[:len(whole) // 2])
     ended = attempt("To restore one")
     assert ended.returncode != 0 and "tar: " in ended.stderr, ended
-    with service():
+    with running(RIGHT):
         assert herds() == ["Cows", "Heifers"]
 
     BACKUP.write_bytes(whole)
     follow("To restore one")
-    with service():
+    with running(RIGHT):
         assert herds() == ["Cows"]
 
 
@@ -148,20 +127,20 @@ def restore_through_a_link():
     home = Path("disk/farm").resolve()
     home.mkdir(parents=True)
     Path("data").symlink_to(home)
-    with service():
+    with running(RIGHT):
         add_herd("Cows")
     follow("To make a backup")
-    with service():
+    with running(RIGHT):
         add_herd("Heifers")
     follow("To restore one")
-    with service():
+    with running(RIGHT):
         add_herd("Ewes")
 
     assert Path("data").is_symlink() and Path("data").readlink() == home, "the link is gone"
-    with service(data=home):
+    with running(RIGHT, data=home):
         assert herds() == ["Cows", "Ewes"]
     [replaced] = home.parent.glob("data.replaced.*/data")
-    with service(data=replaced):
+    with running(RIGHT, data=replaced):
         assert herds() == ["Cows", "Heifers"]
 
     Path("disk").rename("unmounted")
@@ -235,11 +214,11 @@ def make_breakable_programs(folder):
 def restore_whatever_goes_wrong():
     """A restore puts the backup's farm where the service saves and keeps the one that it replaces,
     or else says why and leaves the farm as it was. Either way, the next try works."""
-    with service():
+    with running(RIGHT):
         add_herd("Cows")
     follow("To make a backup")
     whole, backed_up = BACKUP.read_bytes(), contents(Path("data"))
-    with service():
+    with running(RIGHT):
         add_herd("Heifers")
     farm, programs, bad = Path("data").resolve(), Path("programs").resolve(), list(bad_backups(whole))
     make_breakable_programs(programs)

@@ -6,43 +6,25 @@ The default is a large real farm, whose five herds move every day for a year.
 It ends with the largest revisions, on a plan in which one herd has all 10,000 stays,
 and then removes that herd.
 """
-import http.client
-import json
-import os
-import subprocess
 import sys
 import time
 from concurrent.futures import ThreadPoolExecutor
 from datetime import date, timedelta
 
-MANAGER, GRAZIER = "manager-token-for-tests", "grazier-token-for-tests"
+from service import GRAZIER, MANAGER, call, running
+
 PADDOCK = dict(name="草" * 100, area_ha=2, cover_kg_per_ha=3000, regrowth_kg_per_ha=400,
                min_rest_days=0, residual_kg_per_ha=1500, last_left="2020-01-01")
 HERD = dict(name="牛" * 100, size=50, intake_kg_per_head=12)
 slowest = {}
 
 
-def start(zone):
-    settings = dict(os.environ, TZ=zone, MANAGER_TOKENS=f"mia:{MANAGER}", GRAZIER_TOKENS=f"gus:{GRAZIER}")
-    with open("server.log", "a") as log:
-        server = subprocess.Popen([os.environ["PROGRAM"]], env=settings, stdout=subprocess.PIPE, stderr=log)
-    assert server.stdout.readline().startswith(b"ready"), "the server didn't start"
-    return server
-
-
 def send(method, route, body=None, token=GRAZIER, key=None, **parts):
     began = time.monotonic()
-    connection = http.client.HTTPConnection("127.0.0.1", int(os.environ["PORT"]), timeout=60)
-    headers = {"authorization": f"Bearer {token}", "content-type": "application/json"}
-    if key:
-        headers["idempotency-key"] = key
-    connection.request(method, route.format(**parts), body and json.dumps(body, default=str), headers)
-    response = connection.getresponse()
-    reply = json.loads(response.read() or "null")
-    connection.close()
+    answer = call(method, route.format(**parts), body, token, key)
     name = f"{method} {route}"
     slowest[name] = max(slowest.get(name, 0), time.monotonic() - began)
-    return response.status, reply
+    return answer
 
 
 def expect(status, *request, **options):
@@ -131,30 +113,21 @@ def try_largest_removal():
 
 def main():
     paddock_count, herd_count, stay_count = map(int, sys.argv[1:] or (200, 5, 1825))
-    server = start("WEST24")
-    try:
+    with running("WEST24", ends_in_a_kill=True):
         fill(paddock_count, herd_count, stay_count)
         try_each_route(all_stays()[-1])
         before = all_stays()
-        server.kill()
-        server.wait()
 
-        # This zone is a day ahead, so the next edit has to bring every paddock up to a new day.
-        server = start("UTC0")
+    # This zone is a day ahead, so the next edit has to bring every paddock up to a new day.
+    with running("UTC0", ends_in_a_kill=True):
         assert all_stays() == before and len(before) == stay_count
         changed = expect(200, "PATCH", "/paddocks/{id}", dict(name="Top"), MANAGER, id=before[0]["paddock"])
         assert changed["cover_kg_per_ha"] > PADDOCK["cover_kg_per_ha"]
         try_largest_revisions(before)
-        server.kill()
-        server.wait()
 
-        # The removal is the first edit of a new day too.
-        server = start("EAST-24")
+    # The removal is the first edit of a new day too.
+    with running("EAST-24"):
         try_largest_removal()
-        server.terminate()
-        assert server.wait(20) == 0, "the server didn't stop cleanly"
-    finally:
-        server.kill()
 
     for name, seconds in slowest.items():
         print(f"{seconds * 1000:7.0f} ms at most: {name}")
