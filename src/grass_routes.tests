@@ -1,5 +1,5 @@
 import server/scenarios { day, move_clock }
-import ./scene { grazier, manager, with_north }
+import ./scene { expect_bad_field, grazier, manager, with_north }
 
 test "a resting paddock grows each day until it reaches its ceiling" with scenarios {
   with_north(rest_days: 10, path => {
@@ -40,5 +40,17 @@ test "the day changes at midnight in the farm's time zone" with scenarios {
     expect grazier().get(path).text_at("today") == "2027-03-01"  // It's 22:00 there.
     move_clock(2h)
     expect grazier().get(path).text_at("today") == "2027-03-02"
+  })
+}
+
+test "a projection has 1 to 366 days" with scenarios {
+  with_north(rest_days: 4, path => {
+    for days in [1, 366] {
+      expect grazier().get("{path}/grass?days={days}").int_at("days.size") == days
+    }
+
+    for days in [0, 367] {
+      expect_bad_field(grazier().get("{path}/grass?days={days}"), "days")
+    }
   })
 }

@@ -19,6 +19,13 @@ test "only the manager adds a paddock" with scenarios {
   })
 }
 
+test "the health check needs no token" with scenarios {
+  with_server(() => {
+    health = anonymous().get("/healthz")
+    expect health.status() == 200 and health.body == "ok"
+  })
+}
+
 test "a number that's out of range is refused" with scenarios {
   with_server(() => {
     for area in ["0", "-1", "0.001", "100001"] {

@@ -1,5 +1,5 @@
 import server/scenarios { day, move_clock }
-import ./scene { grazier, manager, with_north }
+import ./scene { expect_bad_field, grazier, manager, with_north, with_one_stay }
 
 test "only the manager changes or removes a paddock" with scenarios {
   with_north(rest_days: 10, path => {
@@ -36,5 +36,19 @@ test "a paddock keeps its cover when it's resized, unless that's measured too" w
         .text_at("cover_kg_per_ha")
       == "100000.0"
     expect manager().patch(path, `{"area_ha":99999.99}`).text_at("cover_kg_per_ha") == "100000.0"
+  })
+}
+
+test "a paddock's rest, regrowth and cover go up to their limits, and no further" with scenarios {
+  with_one_stay(rest_days: 4, arrive: 3, leave: 5, (ids, _) => {
+    path = "/paddocks/{ids.south}"
+    for (field, most, too_much) in [
+      ("min_rest_days", "3650", "3651"),
+      ("regrowth_kg_per_ha", "1000", "1000.1"),
+      ("cover_kg_per_ha", "100000", "100000.1"),
+    ] {
+      expect manager().patch(path, "\{\"{field}\":{most}}").status() == 200
+      expect_bad_field(manager().patch(path, "\{\"{field}\":{too_much}}"), field)
+    }
   })
 }

@@ -1,7 +1,7 @@
 import server/scenarios { day, move_clock }
 import ./revision_steps { add, cancel, dry_run, hold, send, step }
 import ./rotation { as_planned, with_rotation }
-import ./scene { Lettered, grazier, manager }
+import ./scene { Lettered, grazier, manager, refusal }
 
 with scenarios
 
@@ -90,6 +90,24 @@ test "the manager sends a low measurement with the changes that it forces" {
     expect send(steps).status() == 403 and dry_run(steps).status() == 403
     expect ids.stays_in(send(steps, manager())) == "A 1-2, B 2-4, C 4-6, D 6-7"
     expect cover(ids.north) == "1600.0" and cover(ids.south) == "3050.0"
+  })
+}
+
+test "the manager puts a herd that has overstayed back in the plan, by lowering the rest for a day" {
+  scene.with_one_stay(rest_days: 4, arrive: 3, leave: 5, (ids, a) => {
+    move_clock(day * 5)
+    expect refusal(grazier().patch("/stays/{a}", `{"leave":"2027-03-07"}`)) == "409 stay_over"
+    again = scene.plan(ids.cows, ids.north, 6, 7)
+    expect refusal(again) == "409 short_of_rest" and again.int_at("shortfall.days") == 3
+
+    lower_rest = step("change_paddock", ids.north, `"min_rest_days":1,"cover_kg_per_ha":2500`)
+    expect send([lower_rest, add(ids.cows, ids.north, 6, 7)], manager()).status() == 200
+
+    (north, usual_rest) = ("/paddocks/{ids.north}", `{"min_rest_days":4}`)
+    too_soon = manager().patch(north, usual_rest)
+    expect refusal(too_soon) == "409 short_of_rest" and too_soon.int_at("shortfall.days") == 3
+    move_clock(day)
+    expect manager().patch(north, usual_rest).status() == 200
   })
 }
 

@@ -87,6 +87,13 @@ pub fn with_one_stay(rest_days: Int, arrive: Int, leave: Int, steps: fn(Ids, Str
   with_farm(rest_days, ids => steps(ids, plan(ids.cows, ids.north, arrive, leave).text_at("id")))
 }
 
+pub fn expect_bad_field(reply: Reply, field: Str) {
+  expect reply.status() == 400 and reply.text_at("field") == field
+}
+
+// The status and the error, as in "409 stay_over".
+pub fn refusal(reply: Reply) -> Text { "{reply.status()} {reply.text_at("error")}" }
+
 // The day of March at this path in the reply.
 pub fn day_at(reply: Reply, path: Str) -> Text {
   reply.text_at(path).trim_prefix("2027-03-").trim_prefix("0")

@@ -3,7 +3,7 @@ import tasks
 import server/scenarios { Reply, TestClient, anonymous, day, kill, move_clock, power_loss, start }
 import ./revision_steps { add, hold, send, step }
 import ./samples { march }
-import ./scene { Lettered, add_herd, grazier, manager, plan }
+import ./scene { Lettered, add_herd, grazier, manager, plan, refusal }
 
 with scenarios
 
@@ -41,8 +41,6 @@ fn Sale.saved(self) -> Text {
 fn projected(paddock: Str, date: Int, field: Str = "morning_kg_per_ha") -> Text {
   grazier().get("/paddocks/{paddock}/grass?from={march(date)}&days=1").text_at("days.0.{field}")
 }
-
-fn refusal(reply: Reply) -> Text { "{reply.status()} {reply.text_at("error")}" }
 
 test "a removed herd and its planned stays are gone, for single edits and for revisions" {
   with_two_herds(ids => {
@@ -171,6 +169,16 @@ test "a removed herd's last stay can be read, but can't be given more days" {
 
     expect refusal(manager().delete("/paddocks/{ids.south}")) == "409 has_stays"
     expect ids.stays_in(grazier().get("/stays?herd={ids.cows}&from={march(1)}")) == "A 3-5, B 5-6"
+  })
+}
+
+test "a removed herd's last stay can't be canceled" {
+  scene.with_one_stay(rest_days: 4, arrive: 3, leave: 5, (ids, a) => {
+    move_clock(day * 3)
+    expect remove(ids.cows).status() == 204
+    expect refusal(grazier().delete("/stays/{a}")) == "409 stay_under_way"
+    move_clock(day)
+    expect refusal(grazier().delete("/stays/{a}")) == "409 stay_over"
   })
 }
 

@@ -2,7 +2,7 @@
 import random
 import server/scenarios { Reply, day, move_clock }
 import ./samples { march }
-import ./scene { Ids, day_at, grazier, plan, with_one_stay }
+import ./scene { Ids, day_at, expect_bad_field, grazier, plan, with_one_stay }
 
 with scenarios
 
@@ -11,6 +11,19 @@ fn list(query: Str) -> Reply { grazier().get("/stays?{query}") }
 // The day that each stay on the page ends, as in "5 7".
 fn leaving(page: Reply) -> Text {
   List.filled_by(page.int_at("stays.size"), i => day_at(page, "stays.{i}.leave")).join(" ")
+}
+
+test "a page has 100 stays, unless it's asked for 1 to 1,000" {
+  with_one_stay(rest_days: 4, arrive: 3, leave: 5, (ids, _) => {
+    for i in 1..=100 {
+      expect plan(ids.cows, ids.south, i * 10, i * 10 + 1).status() == 201
+    }
+
+    (usual, longest) = (grazier().get("/stays"), list("limit=1000"))
+    expect usual.int_at("stays.size") == 100 and usual.json_at("next") != "null"
+    expect longest.int_at("stays.size") == 101 and longest.json_at("next") == "null"
+    for limit in [0, 1_001] { expect_bad_field(list("limit={limit}"), "limit") }
+  })
 }
 
 test "a cursor goes on from a page of past stays, unless there's a later `from`" {

@@ -1,5 +1,5 @@
 import server/scenarios
-import ./scene { grazier, manager, plan, with_farm }
+import ./scene { grazier, manager, plan, with_farm, with_one_stay }
 
 test "a stay shows in its paddock's projection" with scenarios {
   with_farm(rest_days: 10, ids => {
@@ -108,5 +108,21 @@ test "stays are listed by herd, paddock and date, a page at a time" with scenari
     scenarios.move_clock(scenarios.day * 3)
     expect grazier().get("/stays").text_at("stays.0.id") == second
     expect grazier().get("/stays?from=2027-01-01").text_at("stays.0.id") == first
+  })
+}
+
+test "of several conflicts, a double booking is named first, and short cover last" with scenarios {
+  with_one_stay(rest_days: 4, arrive: 3, leave: 5, (ids, _) => {
+    // Each of these would be short of cover.
+    for (herd, arrive, code, shortfall) in [
+      (ids.cows, 4, "herd_double_booked", `{"days":1}`),
+      (ids.heifers, 4, "paddock_occupied", `{"days":1}`),
+      (ids.heifers, 7, "short_of_rest", `{"days":2}`),
+      (ids.heifers, 9, "short_of_cover", `{"kg":2900.000,"kg_per_ha":1450.0}`),
+    ] {
+      refused = plan(herd, ids.north, arrive, 20)
+      expect refused.status() == 409 and refused.text_at("error") == code
+      expect refused.json_at("shortfall") == shortfall
+    }
   })
 }

@@ -2,7 +2,7 @@
 import json
 import server/scenarios { Reply, TestClient, anonymous }
 import ./revision_steps
-import ./scene { Ids, grazier, manager, with_one_stay }
+import ./scene { Ids, expect_bad_field, grazier, manager, with_one_stay }
 
 with scenarios
 
@@ -55,6 +55,19 @@ test "a DELETE with a body is refused, unless that's an empty object" {
     expect whole_farm() == was
     expect grazier().call("DELETE", "/stays/{a}", `{}`).status() == 204
     expect keyed.delete(sale).status() == 204
+  })
+}
+
+test "the first unknown option is named before the body is judged, and a body has a limit" {
+  with_one_stay(rest_days: 4, arrive: 3, leave: 5, (_, a) => {
+    path = "/stays/{a}"
+    expect_unknown(grazier().call("DELETE", "{path}?b=1&a=2", `{"c": 3}`), "b")
+    expect grazier().call("DELETE", path, "\{{" ".repeat(65_535)}}").status() == 413
+
+    revision = "\{\"steps\":[{revision_steps.cancel(a)}],\"dry_run\":null}"
+    expect_bad_field(grazier().post("/revisions", revision), "dry_run")
+    expect grazier().get(path).status() == 200
+    expect grazier().call("DELETE", path, `{ }`).status() == 204
   })
 }
 
