@@ -6,11 +6,10 @@ import server/http { Request, Response }
 import server/saved_state { Tx }
 import server/verbs { Verbs }
 import ./access { Worker }
-import ./calendar
-import ./edits { HerdChanges, NewStay, PaddockChanges, StayChanges, Unsound }
+import ./edits { HerdChanges, NewStay, PaddockChanges, StayChanges }
 import ./farm { Farm }
-import ./refusals
-import ./revisions { Hold, RefusedStep, Step }
+import ./revisions { Hold, Step }
+import ./saving { save_revision }
 import ./state { database }
 import ./stay_routes { StayView }
 
@@ -59,15 +58,9 @@ fn revise(caller: Worker, request: Request, revision: Revision) -> Response {
     }
 
     if revision.dry_run { tx.dry_run() }
-    was = copy state.farm
-    revisions.revise(edit state.farm, steps, calendar.date_at(tx.now)) catch e {
-      return match e {
-        RefusedStep { number, refusal } => refusals.refused(refusal, step: number)
-        Unsound(unsound) => refusals.conflict(was, unsound, steps)
-      }
-    }
-
-    http.json_of(200, reply_for(was, state.farm, steps, revision.dry_run))
+    save_revision(edit state, tx, steps, (was, farm) => {
+      http.json_of(200, reply_for(was, farm, steps, revision.dry_run))
+    })
   })
 }
 

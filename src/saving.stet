@@ -1,14 +1,15 @@
-// How a route makes its edit.
+// How a route makes its edit or its revision. Call these inside `database.write`. The store makes
+// one change at a time, so each is checked against every change that was accepted before it.
 import server/http { Response }
 import server/saved_state { Tx }
 import ./calendar
 import ./edits { Edit, Refusal, Unsound }
 import ./farm { Farm }
 import ./refusals
+import ./revisions { RefusedStep, Step }
 import ./state { State }
 
-// Call this inside `database.write`. The store makes one change at a time, so an edit is checked
-// against every edit that was accepted before it. `reply` is given the farm after the edit.
+// `reply` is given the farm after the edit.
 pub fn save<E>(
   edit state: State,
   tx: Tx,
@@ -23,4 +24,22 @@ pub fn save<E>(
   }
 
   reply(state.farm)
+}
+
+// `reply` is given the farm before the revision, and after it.
+pub fn save_revision<E>(
+  edit state: State,
+  tx: Tx,
+  steps: [Step],
+  reply: fn(Farm, Farm) -> Response fails E,
+) -> Response {
+  was = copy state.farm
+  revisions.revise(edit state.farm, steps, calendar.date_at(tx.now)) catch e {
+    return match e {
+      RefusedStep { number, refusal } => refusals.refused(refusal, step: number)
+      Unsound(unsound) => refusals.conflict(was, unsound, steps)
+    }
+  }
+
+  reply(was, state.farm)
 }
