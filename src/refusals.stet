@@ -4,7 +4,7 @@ import time { Date }
 import server/http { Response }
 import ./edits { Refusal, Unsound }
 import ./farm { Conflict, Farm }
-import ./revision_intent
+import ./refusal_intent { is_true }
 import ./revisions { Step }
 import ./schedule { Breach, Visit }
 import ./soundness
@@ -22,7 +22,7 @@ pub fn refused(refusal: Refusal, step: Int? = none) -> Response {
 
 // `stay` is the one that falls short, and `other_stay` is the one that it follows too soon. If
 // the rest is counted from the paddock's `last_left`, the reply has that instead.
-data ConflictReply is Json {
+pub data ConflictReply is Json {
   error: Text,
   message: Text,
   stay: NamedStay,
@@ -31,11 +31,11 @@ data ConflictReply is Json {
   shortfall: Amount,
 }
 
-data Amount { days: Int? = none, kg: Kg? = none, kg_per_ha: KgPerHectare? = none }
+pub data Amount { days: Int? = none, kg: Kg? = none, kg_per_ha: KgPerHectare? = none }
 
 // It's as the edit would have left it. A stay that the edit would have added has no id, and in a
 // revision it has the number of its step.
-data NamedStay {
+pub data NamedStay {
   id: Text?,
   step: Int?,
   herd: Text,
@@ -49,7 +49,7 @@ data NamedStay {
 fn NamedStay.in_words(self) -> Text { "{@herd_name} in {@paddock_name} from {@arrive} to {@leave}" }
 
 // Each stay of a refused plan is either saved already, or was to be added.
-data Origins { saved: Farm, steps: List<Step> }
+pub data Origins { saved: Farm, steps: List<Step> }
 
 fn name_stay(origins: Origins, proposed: Farm, visit: Visit) -> NamedStay {
   stay = proposed.stays.get(visit.stay) else panic("a visit is made from a stay")
@@ -63,93 +63,6 @@ fn name_stay(origins: Origins, proposed: Farm, visit: Visit) -> NamedStay {
     arrive: stay.arrive,
     leave: stay.leave,
   }
-}
-
-// The reply names the conflict's stays, and says how far their rows are from the limit.
-spec fn is_true(
-  reply: ConflictReply,
-  origins: Origins,
-  proposed: Farm,
-  conflict: Conflict,
-) -> Bool {
-  match conflict {
-    :double_booked(visit, after) => reply.error == "herd_double_booked"
-      and tells_days(reply, origins, proposed, visit.stay, after.stay)
-    :in_paddock(Breach { visit, shortfall }) => match shortfall {
-      :occupied(after) => reply.error == "paddock_occupied"
-        and tells_days(reply, origins, proposed, visit.stay, after.stay)
-      :rest(after, _) => reply.error == "short_of_rest"
-        and tells_days(reply, origins, proposed, visit.stay, after.stay)
-      :rest_since(_, _) =>
-        reply.error == "short_of_rest" and tells_last_left(reply, origins, proposed, visit.stay)
-      :cover(_) =>
-        reply.error == "short_of_cover" and tells_cover(reply, origins, proposed, visit.stay)
-    }
-  }
-}
-
-spec fn tells_days(
-  reply: ConflictReply,
-  origins: Origins,
-  proposed: Farm,
-  id: Text,
-  other_id: Text,
-) -> Bool {
-  stay = proposed.stays.row(id) else return false
-  other = proposed.stays.row(other_id) else return false
-  paddock = proposed.paddocks.row(stay.paddock) else return false
-  days = if reply.error == "short_of_rest" {
-    paddock.terms.min_rest_days - (stay.arrive.day_number() - other.leave.day_number())
-  } else {
-    soundness.shared_days(stay, other)
-  }
-
-  names(reply.stay, origins, proposed, id)
-    and reply.other_stay is some(named)
-    and names(named, origins, proposed, other_id)
-    and reply.last_left is none
-    and days > 0
-    and reply.shortfall.days == days
-}
-
-spec fn tells_last_left(reply: ConflictReply, origins: Origins, proposed: Farm, id: Text) -> Bool {
-  stay = proposed.stays.row(id) else return false
-  paddock = proposed.paddocks.row(stay.paddock) else return false
-  left = paddock.terms.last_left else return false
-  days = paddock.terms.min_rest_days - (stay.arrive.day_number() - left.day_number())
-  names(reply.stay, origins, proposed, id)
-    and reply.other_stay is none
-    and reply.last_left == left
-    and days > 0
-    and reply.shortfall.days == days
-}
-
-// The weight is exact, and the cover is the fewest tenths of a kg/ha that would make it up.
-spec fn tells_cover(reply: ConflictReply, origins: Origins, proposed: Farm, id: Text) -> Bool {
-  stay = proposed.stays.row(id) else return false
-  paddock = proposed.paddocks.row(stay.paddock) else return false
-  grams = soundness.cover_lacking(proposed, stay, paddock)
-  area = paddock.terms.area_ha.units
-  names(reply.stay, origins, proposed, id)
-    and grams > 0
-    and reply.shortfall.kg is some(kg)
-    and kg.units == grams
-    and reply.shortfall.kg_per_ha is some(cover)
-    and (cover.units - 1) * area < grams <= cover.units * area
-}
-
-spec fn names(named: NamedStay, origins: Origins, proposed: Farm, id: Text) -> Bool {
-  proposed.stays.row(id) is some(stay)
-    and (if origins.saved.stays.row(id) is none { named.id is none } else { named.id == id })
-    and revision_intent.is_step_of(origins.steps, id, named.step)
-    and named.herd == stay.herd
-    and named.paddock == stay.paddock
-    and named.arrive == stay.arrive
-    and named.leave == stay.leave
-    and soundness.herd_of(proposed, stay) is some(herd)
-    and named.herd_name == herd.name
-    and proposed.paddocks.row(stay.paddock) is some(paddock)
-    and named.paddock_name == paddock.terms.name
 }
 
 pub fn conflict(saved: Farm, unsound: Unsound, steps: List<Step> = []) -> Response {
