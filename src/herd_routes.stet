@@ -9,7 +9,10 @@ import ./edits { Edit, HerdChanges }
 import ./farm { Farm, Herd }
 import ./saving { save }
 import ./state { database }
+import ./strict_writes { RouteOptions }
 import ./units { HeadCount, Intake, Name }
+
+const removal_route = "DELETE /herds/:id"
 
 pub fn add_routes(edit router: http.Router<Text>) {
   router.read("GET /herds", list)
@@ -18,7 +21,7 @@ pub fn add_routes(edit router: http.Router<Text>) {
   router.write("PATCH /herds/:id", change)
 
   // One herd may have every stay in the plan.
-  router.with(http.Options { cpu: 10s }, group => group.write("DELETE /herds/:id", remove))
+  router.with(http.Options { cpu: 10s }, group => group.write(removal_route, remove))
 }
 
 data HerdReply is Json { id: Text, herd: format.Flat<Herd> }
@@ -59,6 +62,9 @@ fn change(caller: Worker, request: Request, id: Str, changes: HerdChanges) -> Re
 type TrueOrFalse = Text where it == "true" or it == "false", "must be true or false"
 
 data Removal is http.Query { with_stays: TrueOrFalse = "false" }
+
+// A write is refused if it has any option, unless main has passed one of these to StrictWrites.
+pub const removal_options = RouteOptions.of<Removal>(removal_route)
 
 fn remove(caller: Worker, request: Request, id: Str, removal: Removal) -> Response {
   with_stays = removal.with_stays == "true"

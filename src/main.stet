@@ -50,7 +50,10 @@ fn main() {
         http.coded_errors,
         add_routes,
         store: database.upkeep(),
-        order: StrictWrites { max_body: http_config.max_body },
+        order: StrictWrites {
+          max_body: http_config.max_body,
+          options: [herd_routes.removal_options],
+        },
       )
     })
   }

@@ -1,11 +1,24 @@
 // Refuses a write that comes with something that its route would ignore, such as a dry run in the
 // wrong place. Every request passes through here, so a new route needs no check of its own.
 import error
+import format
 import json
 import url
 import server/http
 
-pub data StrictWrites { max_body: Size }
+// A write takes no option in its query, unless its route is in `options`.
+pub data StrictWrites { max_body: Size, options: List<RouteOptions> }
+
+pub data RouteOptions { route: Text, names: List<Text> }
+
+// The options are the fields of the record that the route reads its query as.
+pub fn RouteOptions.of<Query: http.Query>(route: Str) -> RouteOptions {
+  RouteOptions { route, names: format.names_of<Query, http.InQuery>().map(name => copy name) }
+}
+
+fn StrictWrites.takes(self, route: Str, option: Str) -> Bool {
+  @options.any(taken => taken.route == route and taken.names.has(option))
+}
 
 pub StrictWrites is http.Order<Text> {
   fn answer(self, edit arrived: http.Arrived<Text>, steps: http.OrderSteps<Text>) -> http.Response {
@@ -15,7 +28,7 @@ pub StrictWrites is http.Order<Text> {
       arrived.require_caller()
       (_, query) = arrived.request().target().cut('?')
       for option in url.parse_query(query else "") {
-        if not takes(route.method, arrived.pattern(route), option.name) {
+        if not @takes("{route.method} {arrived.pattern(route)}", option.name) {
           fail unknown_name(option.name, "isn't a known option")
         }
       }
@@ -29,12 +42,6 @@ pub StrictWrites is http.Order<Text> {
 
     arrived.run(steps, route)
   }
-}
-
-// Whether a route that writes reads this option from its query.
-table takes(method: Str, pattern: Str, option: Str) -> Bool {
-  "DELETE" | "/herds/:id" | "with_stays" => true
-  _        | _            | _            => false
 }
 
 fn require_no_fields(body: [u8]) {
