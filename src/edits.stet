@@ -1,8 +1,7 @@
 // The edits that can be made to a farm, and why one may be refused.
 import json { Json }
 import time { Date }
-import server/store
-import ./farm { Conflict, Farm, Herd, Paddock, Stay, StayIndexes, Terms }
+import ./farm { Conflict, Farm, Herd, Paddock, Stay, Terms, count_stays_ahead }
 import ./intent
 import ./schedule { Breach }
 import ./soundness
@@ -199,7 +198,7 @@ fn remove_herd(edit farm: Farm, id: Str) {
 // The days before today are locked, and paddocks rest from them, so those stay on record.
 fn remove_herd_with_stays(edit farm: Farm, id: Str) {
   herd = farm.herds.get(id) else fail Refusal.not_found
-  stays = farm.stays_of(id, farm.today.day_number())
+  stays = farm.stays_for(:herd(id), farm.today.day_number())
   for done, (stay_id, stay) in stays {
     invariant every i in 0..done {
       intent.is_cut_off(stays[i].1, farm.today, farm.stays.row(stays[i].0))
@@ -229,13 +228,6 @@ pub fn added_stay(farm: Farm, new: NewStay, stays_ahead: Size) -> Stay {
   if stay.arrive < farm.today { fail Refusal.in_the_past }
   if stays_ahead >= max_stays_ahead { fail Refusal.too_many_stays }
   stay
-}
-
-pub fn count_stays_ahead(
-  stays: store.Table<Text, Stay, store.InMemory, StayIndexes>,
-  today: Date,
-) -> Size {
-  stays.all_by(it => it.leave).from(today).count()
 }
 
 fn shift_stay(edit farm: Farm, id: Str, changes: StayChanges) {

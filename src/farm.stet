@@ -93,7 +93,7 @@ pub fn Farm.has_grazing_for(self, herd: Str) -> Bool {
     @stays.row(id)?.herd == herd and soundness.has_grazing_left(self, id)
   }
 
-  not @stays_of(herd, @today.day_number() + 1).is_empty()
+  not @stays_for(:herd(herd), @today.day_number() + 1).is_empty()
 }
 
 pub fn Farm.has_stays_in(self, paddock: Str) -> Bool {
@@ -119,40 +119,27 @@ pub fn Farm.stays_ahead(self) -> List<(Text, Stay)> {
   rows
 }
 
-// These two return the stays that end on `since` or later, in order of leaving.
-pub fn Farm.stays_of(self, herd: Str, since: Int) -> List<(Text, Stay)> {
-  claim every (id, stay) in result {
-    @stays.row(id) == stay and stay.herd == herd and stay.leave.day_number() >= since
-  }
-
-  claim every id: Text {
-    if @stays.row(id) is some(stay) and stay.herd == herd and stay.leave.day_number() >= since {
-      any row in result { row.0 == id }
-    }
-  }
-
-  claim every i in 1..result.size {
-    result[i - 1].1.leave.day_number() <= result[i].1.leave.day_number()
-  }
-
-  rows = @stays.all_by(it => it.herd).under(herd).from((herd, since)).to_list()
-  prove every id: Text {
-    if @stays.row(id) is some(stay) and stay.herd == herd and stay.leave.day_number() >= since {
-      rows.map(row => row.0).has(id)
-    }
-  }
-
-  rows
+// How many `stays_ahead` would return on this day. It takes just the table, so that a proof can see
+// that bringing the grass up to a new day doesn't change the count.
+pub fn count_stays_ahead(
+  stays: store.Table<Text, Stay, store.InMemory, StayIndexes>,
+  today: Date,
+) -> Size {
+  stays.all_by(it => it.leave_day).from(today.day_number()).count()
 }
 
-fn Farm.stays_in(self, paddock: Str, since: Int) -> List<(Text, Stay)> {
+// The herd or the paddock whose stays are wanted.
+pub type Subject = herd(Str) | paddock(Str)
+
+// Returns the stays that end on `since` or later, in order of leaving.
+pub fn Farm.stays_for(self, subject: Subject, since: Int) -> List<(Text, Stay)> {
   claim every (id, stay) in result {
-    @stays.row(id) == stay and stay.paddock == paddock and stay.leave.day_number() >= since
+    @stays.row(id) == stay and soundness.is_for(stay, subject) and stay.leave.day_number() >= since
   }
 
   claim every id: Text {
     if @stays.row(id) is some(stay)
-        and stay.paddock == paddock
+        and soundness.is_for(stay, subject)
         and stay.leave.day_number() >= since {
       any row in result { row.0 == id }
     }
@@ -162,16 +149,31 @@ fn Farm.stays_in(self, paddock: Str, since: Int) -> List<(Text, Stay)> {
     result[i - 1].1.leave.day_number() <= result[i].1.leave.day_number()
   }
 
-  rows = @stays.all_by(it => it.paddock).under(paddock).from((paddock, since)).to_list()
-  prove every id: Text {
-    if @stays.row(id) is some(stay)
-        and stay.paddock == paddock
-        and stay.leave.day_number() >= since {
-      rows.map(row => row.0).has(id)
+  // Each arm has its own step and returns, since the proof loses track of the index if they join.
+  match subject {
+    :herd(herd) => {
+      rows = @stays.all_by(it => it.herd).under(herd).from((herd, since)).to_list()
+      prove every id: Text {
+        if @stays.row(id) is some(stay) and stay.herd == herd and stay.leave.day_number() >= since {
+          rows.map(row => row.0).has(id)
+        }
+      }
+
+      return rows
+    }
+    :paddock(paddock) => {
+      rows = @stays.all_by(it => it.paddock).under(paddock).from((paddock, since)).to_list()
+      prove every id: Text {
+        if @stays.row(id) is some(stay)
+            and stay.paddock == paddock
+            and stay.leave.day_number() >= since {
+          rows.map(row => row.0).has(id)
+        }
+      }
+
+      return rows
     }
   }
-
-  rows
 }
 
 fn Farm.visits(self, stays: [(Text, Stay)]) -> List<Visit> {
@@ -212,7 +214,7 @@ pub fn Farm.schedule(self, id: Str, paddock: Paddock) -> Schedule {
     min_rest: terms.min_rest_days,
     last_left: terms.last_left.map(day => day.day_number()),
     residual: units.grams_on(terms.area_ha, terms.residual_kg_per_ha),
-    visits: @visits(@stays_in(id, since)),
+    visits: @visits(@stays_for(:paddock(id), since)),
   }
 }
 
@@ -240,7 +242,7 @@ fn Farm.route(self, herd: Str) -> List<Visit> {
     soundness.is_visit(self, visit) and @stays.row(visit.stay)?.herd == herd
   }
 
-  @visits(@stays_of(herd, @today.day_number()))
+  @visits(@stays_for(:herd(herd), @today.day_number()))
 }
 
 pub type Conflict = double_booked(visit: Visit, after: Visit) | in_paddock(Breach)

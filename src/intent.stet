@@ -3,7 +3,7 @@
 // proof can't follow.
 import time { Date }
 import ./edits { Edit, NewStay, PaddockChanges, Refusal, StayChanges }
-import ./farm { Farm, Herd, Paddock, Stay }
+import ./farm { Farm, Herd, Paddock, Stay, count_stays_ahead }
 import ./soundness
 
 // `edited` is the farm on the day that the clock shows, with this edit and no other change. The
@@ -136,7 +136,7 @@ pub spec fn has_reason(farm: Farm, change: Edit, today: Date, refusal: Refusal) 
       else => false
     }
     :add_stay(_, asked) =>
-      cannot_add(farm, asked, edits.count_stays_ahead(farm.stays, today), today, refusal)
+      cannot_add(farm, asked, count_stays_ahead(farm.stays, today), today, refusal)
     :shift_stay(id, asked) => cannot_shift(farm, farm.stays.row(id), asked, today, refusal)
     :cancel_stay(id) => cannot_cancel(farm.stays.row(id), today, refusal)
   }

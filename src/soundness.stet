@@ -3,7 +3,7 @@
 part proofs/soundness
 
 import time { Date }
-import ./farm { Conflict, Farm, Herd, Paddock, Stay }
+import ./farm { Conflict, Farm, Herd, Paddock, Stay, Subject }
 import ./schedule { Breach, Schedule, Visit, are_apart, demand_on }
 
 pub spec fn grazes(stay: Stay, paddock: Text, day: Int) -> Bool {
@@ -87,6 +87,13 @@ pub spec fn paddock_is_sound(farm: Farm, id: Text) -> Bool {
     any found: Schedule { is_schedule(farm, id, paddock, found) and found.is_sound() }
   } else {
     true
+  }
+}
+
+pub spec fn is_for(stay: Stay, subject: Subject) -> Bool {
+  match subject {
+    :herd(id) => stay.herd == id
+    :paddock(id) => stay.paddock == id
   }
 }
 
