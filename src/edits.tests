@@ -10,9 +10,9 @@ fn outcome(edit farm: Farm, change: Edit, today: Int = 10) -> Text {
     return match e {
       Refusal(refusal) => refusal.name
       Unsound(unsound) => match unsound.conflict {
-        :double_booked(visit, after) => "{visit.stay} is during {after.stay}"
+        :double_booked(visit, earlier) => "{visit.stay} is during {earlier.stay}"
         :in_paddock(Breach { visit, shortfall }) => match shortfall {
-          :occupied(after) => "{visit.stay} meets {after.stay}"
+          :occupied(earlier) => "{visit.stay} meets {earlier.stay}"
           :rest(_, days) => "{visit.stay} lacks {days} days"
           :rest_since(_, days) => "{visit.stay} lacks {days} days since it was last left"
           :cover(grams) => "{visit.stay} lacks {grams} g"

@@ -235,7 +235,7 @@ pub fn Farm.grass_on(self, id: Str, paddock: Paddock, day: Date) -> Grams {
 }
 
 // A herd's stays that aren't over, in order of leaving.
-fn Farm.route(self, herd: Str) -> List<Visit> {
+fn Farm.visits_of(self, herd: Str) -> List<Visit> {
   claim if schedule.are_apart(result) { soundness.herd_is_in_one_place(self, herd) }
   claim soundness.are_in_order(result, @today.day_number())
   claim every visit in result {
@@ -245,7 +245,8 @@ fn Farm.route(self, herd: Str) -> List<Visit> {
   @visits(@stays_for(:herd(herd), @today.day_number()))
 }
 
-pub type Conflict = double_booked(visit: Visit, after: Visit) | in_paddock(Breach)
+// `earlier` is the first of the two to end, unless they end on the same day.
+pub type Conflict = double_booked(visit: Visit, earlier: Visit) | in_paddock(Breach)
 
 // Checks the whole plan, so that no edit has to know which stays it can affect.
 pub fn Farm.first_conflict(self) -> Conflict? {
@@ -256,7 +257,7 @@ pub fn Farm.first_conflict(self) -> Conflict? {
   }
 
   for herd in @herds.all().keys() {
-    visits = @route(herd)
+    visits = @visits_of(herd)
     if schedule.first_overlap(visits) is some(i) { return :double_booked(visits[i], visits[i - 1]) }
   }
 

@@ -42,6 +42,8 @@ fn show(_: Worker, request: Request, id: Str) -> HerdReply {
   database.read(request, state => reply_for(state.farm, id))
 }
 
+// This repeats the stored `Herd` on purpose, so that a caller can't set a field that a herd
+// gains later, unless it's listed here too.
 data NewHerd is Json { name: Name, size: HeadCount, intake_kg_per_head: Intake }
 
 fn add(caller: Worker, request: Request, new: NewHerd) -> Response {

@@ -14,13 +14,13 @@ pub spec fn is_true(
   conflict: Conflict,
 ) -> Bool {
   match conflict {
-    :double_booked(visit, after) => reply.error == "herd_double_booked"
-      and tells_days(reply, origins, proposed, visit.stay, after.stay)
+    :double_booked(visit, earlier) => reply.error == "herd_double_booked"
+      and tells_days(reply, origins, proposed, visit.stay, earlier.stay)
     :in_paddock(Breach { visit, shortfall }) => match shortfall {
-      :occupied(after) => reply.error == "paddock_occupied"
-        and tells_days(reply, origins, proposed, visit.stay, after.stay)
-      :rest(after, _) => reply.error == "short_of_rest"
-        and tells_days(reply, origins, proposed, visit.stay, after.stay)
+      :occupied(earlier) => reply.error == "paddock_occupied"
+        and tells_days(reply, origins, proposed, visit.stay, earlier.stay)
+      :rest(earlier, _) => reply.error == "short_of_rest"
+        and tells_days(reply, origins, proposed, visit.stay, earlier.stay)
       :rest_since(_, _) =>
         reply.error == "short_of_rest" and tells_last_left(reply, origins, proposed, visit.stay)
       :cover(_) =>

@@ -82,16 +82,17 @@ fn reply_for(origins: Origins, proposed: Farm, conflict: Conflict) -> ConflictRe
   claim is_true(result, origins, proposed, conflict)
 
   match conflict {
-    :double_booked(visit, after) => overlap(
+    :double_booked(visit, earlier) => overlap(
       "herd_double_booked",
       name_stay(origins, proposed, visit),
-      name_stay(origins, proposed, after),
+      name_stay(origins, proposed, earlier),
     )
     :in_paddock(Breach { visit, shortfall }) => {
       stay = name_stay(origins, proposed, visit)
       match shortfall {
-        :occupied(after) => overlap("paddock_occupied", stay, name_stay(origins, proposed, after))
-        :rest(after, days) => short_of_rest(stay, name_stay(origins, proposed, after), days)
+        :occupied(earlier) =>
+          overlap("paddock_occupied", stay, name_stay(origins, proposed, earlier))
+        :rest(earlier, days) => short_of_rest(stay, name_stay(origins, proposed, earlier), days)
         :rest_since(day, days) => short_of_rest_since(stay, Date.from_day_number(day), days)
         :cover(grams) => short_of_cover(proposed, stay, grams)
       }

@@ -20,12 +20,12 @@ pub data Schedule {
   visits: List<Visit>,  // in order of leaving
 }
 
-// A visit that can't go ahead. `after` is the visit that it follows too soon.
+// A visit that can't go ahead. `earlier` is the visit that it follows too soon.
 pub data Breach { visit: Visit, shortfall: Shortfall }
 
 pub type Shortfall =
-  | occupied(after: Visit)
-  | rest(after: Visit, days: Int)
+  | occupied(earlier: Visit)
+  | rest(earlier: Visit, days: Int)
   | rest_since(last_left: DayNumber, days: Int)
   | cover(grams: Int)
 

@@ -188,16 +188,16 @@ pub spec fn has_breach(farm: Farm, breach: Breach) -> Bool {
   farm.stays.row(id) is some(stay)
     and farm.paddocks.row(stay.paddock) is some(paddock)
     and match breach.shortfall {
-      :occupied(after) => overlaps(farm, id, after.stay)
-        and farm.stays.row(after.stay) is some(other)
+      :occupied(earlier) => overlaps(farm, id, earlier.stay)
+        and farm.stays.row(earlier.stay) is some(other)
         and other.paddock == stay.paddock
         and other.leave.day_number() + paddock.terms.min_rest_days >= today
-      :rest(after, days) => farm.stays.row(after.stay) is some(earlier)
-        and comes_next(farm, stay, earlier)
+      :rest(earlier, days) => farm.stays.row(earlier.stay) is some(other)
+        and comes_next(farm, stay, other)
         and stay.arrive.day_number() >= today
         and days > 0
-        and days == paddock.terms.min_rest_days - gap(earlier, stay)
-        and if paddock.terms.last_left is some(left) { left <= earlier.leave }
+        and days == paddock.terms.min_rest_days - gap(other, stay)
+        and if paddock.terms.last_left is some(left) { left <= other.leave }
       :rest_since(day, days) => paddock.terms.last_left is some(left)
         and left.day_number() == day
         and is_latest_leaving(farm, stay, day)
@@ -212,9 +212,9 @@ pub spec fn has_breach(farm: Farm, breach: Breach) -> Bool {
 // The conflict names stays that really break a limit, and exactly what they lack.
 pub spec fn has_conflict(farm: Farm, conflict: Conflict) -> Bool {
   match conflict {
-    :double_booked(visit, after) => overlaps(farm, visit.stay, after.stay)
+    :double_booked(visit, earlier) => overlaps(farm, visit.stay, earlier.stay)
       and farm.stays.row(visit.stay) is some(stay)
-      and farm.stays.row(after.stay) is some(other)
+      and farm.stays.row(earlier.stay) is some(other)
       and other.herd == stay.herd
       and farm.herds.row(stay.herd) is not none
       and is_open(farm, other)
@@ -231,7 +231,7 @@ pub proof fn a_conflict_is_unsound(farm: Farm, conflict: Conflict) {
   if is_sound(farm) and conflict is :in_paddock(breach) {
     match breach.shortfall {
       :occupied(_) => {}
-      :rest(after, _) => no_paddock_is_grazed_too_soon(farm, after.stay, breach.visit.stay)
+      :rest(earlier, _) => no_paddock_is_grazed_too_soon(farm, earlier.stay, breach.visit.stay)
       :rest_since(_, _) => no_paddock_is_grazed_too_soon_after_last_left(farm, breach.visit.stay)
       :cover(_) => no_paddock_is_overgrazed(farm, breach.visit.stay)
     }
