@@ -78,7 +78,7 @@ North, above, hasn't the grass for a tenth day of 50 cows, so for their stay tha
 - **The reply's** `stays` are those that were added or end up different, in order of leaving, and an added one also has `step`. `canceled` has the canceled ids, in step order.
 - **With `"dry_run": true`,** the status and reply are the same, except that added stays have no `id`. Nothing is saved or reserved.
 
-## Taking a sold herd off the farm
+## Removing a herd
 
 Removing a herd that has stays is refused as `has_stays`, unless the request has `with_stays=true`. This removes the herd and takes its stays out of the plan, as one edit, and gets 204:
 

@@ -216,7 +216,7 @@ fn remove_herd_with_stays(edit farm: Farm, id: Str) {
   }
 
   farm.herds.remove(id)
-  if farm.has_stays_of(id) { farm.former_herds.put(id, herd) }
+  if farm.has_stays_of(id) { farm.removed_herds.put(id, herd) }
 }
 
 fn add_stay(edit farm: Farm, id: Str, new: NewStay) {

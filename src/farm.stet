@@ -62,10 +62,11 @@ pub data Farm {
   paddocks: store.Table<Text, Paddock> = store.Table(),
   herds: store.Table<Text, Herd> = store.Table(),
   stays: store.Table<Text, Stay, store.InMemory, StayIndexes> = store.Table(),
-  former_herds: store.Table<Text, Herd> = store.Table(),  // removed, but named by past stays
+  removed_herds: store.Table<Text, Herd> = store.Table(),  // those that past stays name
 }
 
-pub Farm is store.Tables
+// Saved data and backups have that table under its first name.
+pub Farm is store.Tables { removed_herds as "former_herds" }
 
 // The farm's day never goes back, even if the clock does.
 pub fn Farm.today_at(self, clock: Date) -> Date {
@@ -74,7 +75,7 @@ pub fn Farm.today_at(self, clock: Date) -> Date {
 
 // These two are for an id that a stay holds.
 pub fn Farm.herd(self, id: Str) -> Herd {
-  @herds.get(id) else @former_herds.get(id) else panic("a herd that has stays is never forgotten")
+  @herds.get(id) else @removed_herds.get(id) else panic("a herd that has stays is never forgotten")
 }
 
 pub fn Farm.paddock(self, id: Str) -> Paddock {

@@ -16,7 +16,7 @@ pub spec fn is_edited(farm: Farm, change: Edit, clock: Date, edited: Farm) -> Bo
     and (every id: Text {
       is_stay(farm.stays.row(id), change, id, edited.today, edited.stays.row(id))
     })
-    and (every id: Text { is_former_herd(farm, change, id, edited) })
+    and (every id: Text { is_removed_herd(farm, change, id, edited) })
     and every id: Text {
       is_paddock(farm, change, id, edited.today, edited.paddocks.row(id))
     }
@@ -36,12 +36,12 @@ pub spec fn is_herd(old_row: Herd?, change: Edit, id: Text, row: Herd?) -> Bool 
   }
 }
 
-spec fn is_former_herd(farm: Farm, change: Edit, id: Text, edited: Farm) -> Bool {
-  row = edited.former_herds.row(id)
+spec fn is_removed_herd(farm: Farm, change: Edit, id: Text, edited: Farm) -> Bool {
+  row = edited.removed_herds.row(id)
   match change {
     :remove_herd_with_stays(target) if target == id and soundness.has_stays_of(edited, id) =>
       row == farm.herds.row(id)
-    else => row == farm.former_herds.row(id)
+    else => row == farm.removed_herds.row(id)
   }
 }
 

@@ -32,7 +32,7 @@ pub data Model {
   today: Int,
   fields: Map<Text, Field> = Map(),
   mobs: Map<Text, Mob> = Map(),
-  sold: Map<Text, Mob> = Map(),  // only those that had grazed
+  removed: Map<Text, Mob> = Map(),  // only those that had grazed
   bookings: Map<Text, Booking> = Map(),
 }
 
@@ -72,7 +72,7 @@ pub fn Model.wait(edit self, days: Int) {
 }
 
 fn Model.in_words(self, booking: Booking) -> Text {
-  mob = @sold.get(booking.herd) else @mobs[booking.herd]
+  mob = @removed.get(booking.herd) else @mobs[booking.herd]
   "{mob.name} in {@fields[booking.field].name} from {march(booking.arrive)} to {march(booking.leave)}"
 }
 
@@ -162,7 +162,7 @@ fn Model.history(self) -> Set<(Text, Text, Int)> {
   days
 }
 
-// Whether the edit is for a row that isn't there, touches a stay that's over or a sold herd's,
+// Whether the edit is for a row that isn't there, touches a stay that's over or a removed herd's,
 // rewrites the past, says that a paddock was left on a day to come, or leaves a stay with no days,
 // no herd or no paddock.
 pub fn Model.forbids(self, proposed: Model, change: Edit) -> Bool {
@@ -171,7 +171,7 @@ pub fn Model.forbids(self, proposed: Model, change: Edit) -> Bool {
     :change_paddock(id, _) | :remove_paddock(id) => not @fields.has(id)
     :change_herd(id, _) | :remove_herd(id) | :remove_herd_with_stays(id) => not @mobs.has(id)
     :shift_stay(id, _) | :cancel_stay(id) =>
-      not @bookings.has(id) or @bookings[id].leave < @today or @sold.has(@bookings[id].herd)
+      not @bookings.has(id) or @bookings[id].leave < @today or @removed.has(@bookings[id].herd)
   }
 
   if proposed.fields.any((_, field) => field.last_left is some(left) and left > @today) {
@@ -180,7 +180,7 @@ pub fn Model.forbids(self, proposed: Model, change: Edit) -> Bool {
 
   is_out_of_reach or proposed.history() != @history() or proposed.bookings.any((_, booking) => {
     booking.leave <= booking.arrive
-      or not (proposed.mobs.has(booking.herd) or proposed.sold.has(booking.herd))
+      or not (proposed.mobs.has(booking.herd) or proposed.removed.has(booking.herd))
       or not proposed.fields.has(booking.field)
   })
 }
@@ -243,7 +243,7 @@ pub fn Model.propose(edit self, edit rng: Rng, new_id: Str) -> Edit {
       :shift_stay(stay, changes)
     }
     24 => {
-      @sell(herd)
+      @remove_with_stays(herd)
       :remove_herd_with_stays(herd)
     }
     else => {
@@ -254,14 +254,14 @@ pub fn Model.propose(edit self, edit rng: Rng, new_id: Str) -> Edit {
 }
 
 // Each of the herd's bookings loses its days from today on, and goes if it has none left.
-fn Model.sell(edit self, herd: Str) {
+fn Model.remove_with_stays(edit self, herd: Str) {
   mob = @mobs.swap_remove(herd) else return
   for _, edit booking in @bookings {
     if booking.herd == herd { booking.leave = min(booking.leave, @today) }
   }
 
   @bookings.retain((_, booking) => booking.arrive < booking.leave)
-  if @bookings.any((_, booking) => booking.herd == herd) { @sold[herd] = mob }
+  if @bookings.any((_, booking) => booking.herd == herd) { @removed[herd] = mob }
 }
 
 // Now and then it's an id that nothing has.
@@ -388,14 +388,14 @@ pub fn Mob.row(self) -> Herd {
 }
 
 pub fn rows(farm: Farm) -> Text {
-  "{farm.today} {farm.paddocks.all().to_list()} {farm.herds.all().to_list()} {farm.stays.all().to_list()} {farm.former_herds.all().to_list()}"
+  "{farm.today} {farm.paddocks.all().to_list()} {farm.herds.all().to_list()} {farm.stays.all().to_list()} {farm.removed_herds.all().to_list()}"
 }
 
 pub fn Model.as_farm(self) -> Farm {
   var farm = Farm { today: march(@today) }
   for id, field in @fields { farm.paddocks.insert(id, field.row()) }
   for id, mob in @mobs { farm.herds.insert(id, mob.row()) }
-  for id, mob in @sold { farm.former_herds.insert(id, mob.row()) }
+  for id, mob in @removed { farm.removed_herds.insert(id, mob.row()) }
   for id, booking in @bookings {
     farm.stays.insert(id, Stay {
       herd: booking.herd,

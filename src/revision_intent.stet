@@ -67,7 +67,7 @@ pub spec fn stay_in(draft: Draft, id: Text) -> Stay? {
 pub spec fn is_same_plan(draft: Draft, farm: Farm) -> Bool {
   farm.today == draft.farm.today
     and identical(farm.herds, draft.farm.herds)
-    and identical(farm.former_herds, draft.farm.former_herds)
+    and identical(farm.removed_herds, draft.farm.removed_herds)
     and identical(farm.paddocks, draft.farm.paddocks)
     and every id: Text { farm.stays.row(id) == stay_in(draft, id) }
 }
@@ -91,7 +91,7 @@ pub spec fn is_edited(before: Draft, change: Edit, after: Draft) -> Bool {
   (was, farm) = (before.farm, after.farm)
   farm.today == was.today
     and identical(farm.stays, was.stays)
-    and identical(farm.former_herds, was.former_herds)
+    and identical(farm.removed_herds, was.removed_herds)
     and (every id: Text {
       intent.is_herd(was.herds.row(id), change, id, farm.herds.row(id))
     })
@@ -240,7 +240,7 @@ pub spec fn measures_or_resizes(step: Step, id: Text) -> Bool {
 pub spec fn keeps_stays(start: Farm, draft: Draft) -> Bool {
   draft.farm.today == start.today
     and identical(draft.farm.stays, start.stays)
-    and identical(draft.farm.former_herds, start.former_herds)
+    and identical(draft.farm.removed_herds, start.removed_herds)
     and (every id: Text {
       (draft.farm.herds.row(id) is none) == (start.herds.row(id) is none)
     })

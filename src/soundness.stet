@@ -12,7 +12,7 @@ pub spec fn grazes(stay: Stay, paddock: Text, day: Int) -> Bool {
 
 // The stay's herd, even if that has been removed.
 pub spec fn herd_of(farm: Farm, stay: Stay) -> Herd? {
-  farm.herds.row(stay.herd) else farm.former_herds.row(stay.herd)
+  farm.herds.row(stay.herd) else farm.removed_herds.row(stay.herd)
 }
 
 // The grams that the stay's herd eats in a day.
@@ -249,7 +249,7 @@ pub spec fn are_in_order(visits: [Visit], since: Int) -> Bool {
 pub spec fn is_caught_up(farm: Farm, clock: Date, later: Farm) -> Bool {
   later.today == max(farm.today, clock)
     and identical(later.herds, farm.herds)
-    and identical(later.former_herds, farm.former_herds)
+    and identical(later.removed_herds, farm.removed_herds)
     and identical(later.stays, farm.stays)
     and every id: Text { is_carried(farm, id, later.today, later.paddocks.row(id)) }
 }

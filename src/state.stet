@@ -97,14 +97,14 @@ fn last_left_is_never_after_today(was: Farm, farm: Farm, edit tx: Tx) {
 
 // A removed herd is kept on record for its stays, and gets no new one. Returns whether this holds.
 fn every_stay_has_its_herd_and_paddock(was: Farm, farm: Farm, edit tx: Tx) -> Bool {
-  Farm { paddocks, herds, stays, former_herds, .. } = farm
+  Farm { paddocks, herds, stays, removed_herds, .. } = farm
   holds = stays.all_new_values(was.stays, stay => stay.herd, id => herds.has(id))
     and stays.all_new_values(was.stays, stay => stay.paddock, id => paddocks.has(id))
     and herds.all_changes(
       was.herds,
-      (id, _, _) => herds.has(id) or former_herds.has(id) or not farm.has_stays_of(id),
+      (id, _, _) => herds.has(id) or removed_herds.has(id) or not farm.has_stays_of(id),
     )
-    and former_herds.all_changes(was.former_herds, (id, _, _) => former_herds.has(id))
+    and removed_herds.all_changes(was.removed_herds, (id, _, _) => removed_herds.has(id))
     and paddocks.all_changes(
       was.paddocks,
       (id, _, _) => paddocks.has(id) or not farm.has_stays_in(id),
@@ -176,7 +176,7 @@ fn past_part(row: Stay?, today: Date) -> Stay? {
 
 inline fn is_same_farm(was: Farm, farm: Farm) -> Bool {
   // A new table won't compile until it's listed here. It may need a rule too.
-  Farm { today, paddocks, herds: _, stays: _, former_herds: _ } = farm
+  Farm { today, paddocks, herds: _, stays: _, removed_herds: _ } = farm
   today == was.today
     and has_same_herds_and_stays(was, farm)
     and is_unchanged(paddocks, was.paddocks)
@@ -184,7 +184,7 @@ inline fn is_same_farm(was: Farm, farm: Farm) -> Bool {
 
 inline fn has_same_herds_and_stays(was: Farm, farm: Farm) -> Bool {
   is_unchanged(farm.herds, was.herds)
-    and is_unchanged(farm.former_herds, was.former_herds)
+    and is_unchanged(farm.removed_herds, was.removed_herds)
     and is_unchanged(farm.stays, was.stays)
 }
 

@@ -150,26 +150,26 @@ test "every stay has its herd and its paddock" {
   }))
 }
 
-fn retire_cows(edit farm: Farm, leave: Int) {
+fn remove_cows(edit farm: Farm, leave: Int) {
   farm.stays.put("a", stay(8, leave))
   farm.herds.remove("cows")
-  farm.former_herds.put("cows", samples.cows)
+  farm.removed_herds.put("cows", samples.cows)
 }
 
 test "a herd can't be removed while it has grazing to come" {
-  expect is_allowed(access.grazier_role, farm => retire_cows(edit farm, leave: 10))
-  expect not is_allowed(farm => retire_cows(edit farm, leave: 11))
+  expect is_allowed(access.grazier_role, farm => remove_cows(edit farm, leave: 10))
+  expect not is_allowed(farm => remove_cows(edit farm, leave: 11))
 }
 
 test "a removed herd gets no more grazing, and isn't forgotten" {
   var was = samples.farm()
-  retire_cows(edit was, leave: 10)
+  remove_cows(edit was, leave: 10)
   now = was.today.start_of_day()
 
   var extended = copy was, booked = copy was, forgotten = copy was
   extended.stays.put("a", stay(8, 11))
   booked.stays.put("b", stay(20, 21, "south"))
-  forgotten.former_herds.remove("cows")
+  forgotten.removed_herds.remove("cows")
   expect broken_rule(was, extended, now) == "no grazing is planned for a removed herd"
   expect broken_rule(was, booked, now) == "every stay has its herd and its paddock"
   expect broken_rule(was, forgotten, now) == "every stay has its herd and its paddock"

@@ -44,9 +44,9 @@ test "a removal refuses an option that it doesn't take, and a read ignores one" 
 test "a DELETE with a body is refused, unless that's an empty object" {
   with_one_stay(rest_days: 4, arrive: 3, leave: 5, (ids, a) => {
     was = whole_farm()
-    (keyed, sale) =
-      (grazier().with_header("idempotency-key", "sale"), "/herds/{ids.cows}?with_stays=true")
-    expect_unknown(keyed.call("DELETE", sale, `{"dry_run": true}`), "dry_run")
+    (keyed, removal) =
+      (grazier().with_header("idempotency-key", "removal"), "/herds/{ids.cows}?with_stays=true")
+    expect_unknown(keyed.call("DELETE", removal, `{"dry_run": true}`), "dry_run")
     for path in ["/stays/{a}", "/paddocks/{ids.south}"] {
       expect_unknown(manager().call("DELETE", path, `{"dry_run": true}`), "dry_run")
       expect manager().call("DELETE", path, "dry_run=true", :form).status() == 400
@@ -54,7 +54,7 @@ test "a DELETE with a body is refused, unless that's an empty object" {
 
     expect whole_farm() == was
     expect grazier().call("DELETE", "/stays/{a}", `{}`).status() == 204
-    expect keyed.delete(sale).status() == 204
+    expect keyed.delete(removal).status() == 204
   })
 }
 

@@ -7,9 +7,9 @@ import ./scene { Lettered, add_herd, grazier, manager, plan, refusal }
 
 with scenarios
 
-data Sale { north: Text, south: Text, cows: Text, heifers: Text, a: Text, b: Text, e: Text }
+data TwoHerds { north: Text, south: Text, cows: Text, heifers: Text, a: Text, b: Text, e: Text }
 
-Sale is Lettered {
+TwoHerds is Lettered {
   fn letters(self) -> List<(Text, Text)> { [(@a, "A"), (@b, "B"), (@e, "E")] }
 }
 
@@ -17,13 +17,13 @@ const as_planned = "Cows, Heifers: A 3-5, B 5-7, E 9-11"
 const without_cows = "Heifers: E 9-11"
 
 // The cows go to North and South, and then the heifers to North. Each needs 4 days of rest.
-fn with_two_herds(steps: fn(Sale)) {
+fn with_two_herds(steps: fn(TwoHerds)) {
   scene.with_farm(rest_days: 4, farm => {
     scene.Ids { north, south, cows, heifers } = farm
     a = plan(cows, north, 3, 5).text_at("id")
     b = plan(cows, south, 5, 7).text_at("id")
     e = plan(heifers, north, 9, 11).text_at("id")
-    steps(Sale { north, south, cows, heifers, a, b, e })
+    steps(TwoHerds { north, south, cows, heifers, a, b, e })
   })
 }
 
@@ -32,7 +32,7 @@ fn remove(herd: Str, caller: TestClient = grazier()) -> Reply {
 }
 
 // Describes every herd and stay, as `as_planned` does.
-fn Sale.saved(self) -> Text {
+fn TwoHerds.saved(self) -> Text {
   (herds, stays) = (grazier().get("/herds"), grazier().get("/stays?from={march(1)}"))
   names = List.filled_by(herds.int_at("herds.size"), i => herds.text_at("herds.{i}.name"))
   "{names.sorted().join(", ")}: {@stays_in(stays)}"
@@ -53,7 +53,7 @@ test "a removed herd and its planned stays are gone, for single edits and for re
   })
 }
 
-fn expect_no_cows(ids: Sale) {
+fn expect_no_cows(ids: TwoHerds) {
   path = "/herds/{ids.cows}"
   expect refusal(grazier().get(path)) == "404 not_found"
   expect refusal(grazier().patch(path, `{"size":40}`)) == "404 not_found"
