@@ -1,7 +1,8 @@
 // Compares revisions with the plain model, which takes their steps one at a time.
 import random { Rng }
 import ./edits { Edit, StayChanges, Unsound }
-import ./model as plain { Model, pick, rows, summary }
+import ./model as plain { Model, rows, summary }
+import ./random_edits { pick, propose_edit }
 import ./refusals
 import ./revisions { Hold, RefusedStep, Step }
 import ./samples { march }
@@ -40,7 +41,7 @@ fn propose_step(edit model: Model, edit rng: Rng, new_id: Str) -> (Step, Edit)? 
     return (:hold(id, propose_hold(edit model, edit rng, id)), :shift_stay(id, StayChanges {}))
   }
 
-  change = model.propose(edit rng, new_id)
+  change = propose_edit(edit model, edit rng, new_id)
   step: Step = match change {
     :add_stay(id, new) => :add_stay(id, new)
     :shift_stay(id, changes) => :shift_stay(id, changes)

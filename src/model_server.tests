@@ -6,6 +6,7 @@ import server/scenarios { Reply, day, kill, move_clock, start }
 import ./edits { Edit, NewStay, Refusal, StayChanges }
 import ./model as plain { Model, summary }
 import ./model_revisions { Proposal }
+import ./random_edits { propose_edit }
 import ./revisions { Step }
 import ./revision_steps
 import ./samples { march }
@@ -107,7 +108,7 @@ test "the server accepts, refuses and shows just what the model does" (seed: u32
       }
 
       var proposed = copy model
-      change = proposed.propose(edit rng, "new{step}")
+      change = propose_edit(edit proposed, edit rng, "new{step}")
       reply = client.send(change)
       if model.forbids(proposed, change) {
         expect Refusal.from_name(reply.text_at("error")) is some(refusal)
