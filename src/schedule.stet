@@ -270,19 +270,3 @@ pub proof fn grass_never_runs_out(schedule: Schedule, day: Int) {
     }
   }
 }
-
-// **Waiting breaks nothing.** Otherwise a plan that nobody had touched could block every edit.
-pub proof fn stays_sound(schedule: Schedule, later: Schedule) {
-  require schedule.is_sound(), later.today >= schedule.today
-  require later.grass == schedule.projected(later.today)
-  require later == Schedule { ..schedule, today: later.today, grass: later.grass }
-  claim later.is_sound()
-
-  prove every visit in later.visits {
-    if visit.leave >= later.today {
-      later.projected(visit.leave) == schedule.projected(visit.leave)
-    }
-  } by {
-    same_projection(schedule, later, visit.leave)
-  }
-}

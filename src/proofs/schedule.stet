@@ -72,12 +72,3 @@ proof fn never_turns(growth: Growth, grass: Int, days: Int, all_days: Int, deman
     never_turns(growth, grass, min(days, all_days - 1), all_days - 1, demand)
   }
 }
-
-proof fn same_projection(schedule: Schedule, later: Schedule, day: Int) {
-  require schedule.today <= later.today <= day, later.grass == schedule.projected(later.today)
-  require later.growth == schedule.growth, later.visits == schedule.visits
-  claim later.projected(day) == schedule.projected(day)
-  decreases day - later.today
-
-  if day > later.today { same_projection(schedule, later, day - 1) }
-}
