@@ -105,6 +105,7 @@ pub fn apply(edit farm: Farm, change: Edit, clock: Date) {
   draft.catch_up(clock)
   proof if was_sound { intent.waiting_keeps_the_reasons(farm, clock, draft, change) }
   make(edit draft, change)
+  prove if was_sound { intent.is_edited(farm, change, clock, draft) }
   if draft.first_conflict() is some(conflict) { fail Unsound { proposed: draft, conflict } }
   farm = draft
 }

@@ -19,6 +19,10 @@ pub State is saved_state.Stored {
     // Two rules need this, and on a new day it goes through every paddock.
     grass_as_planned = has_planned_grass(was, farm)
 
+    // A new farm is sound, and each change keeps it so. Keep this line here, since a function
+    // passes its callees' proofs on to the routes only if it has such a line of its own.
+    proved require if is_to_prove(was, tx) { soundness.is_sound(farm) }
+
     only_the_manager_changes_a_paddock(was, farm, grass_as_planned, edit tx)
     what_was_eaten_stays_eaten(was, farm, grass_as_planned, edit tx)
     an_edit_is_dated_by_the_clock(was, farm, edit tx)
@@ -27,10 +31,6 @@ pub State is saved_state.Stored {
     are_linked = every_stay_has_its_herd_and_paddock(was, farm, edit tx)
     a_removed_herd_never_grazes(was, farm, edit tx)
     the_plan_keeps_every_limit(was, farm, are_linked, edit tx)
-
-    // A new farm is sound, and this keeps it so, which is what the rules' proofs start from. It's
-    // only because there's such a line here that theirs are passed on to each route.
-    proved require if is_to_prove(was, tx) { soundness.is_sound(farm) }
   }
 }
 
