@@ -1,36 +1,67 @@
 # Paddock Rest and Forage Planner
 
-An HTTP service for planning herd moves among paddocks. It projects each paddock's grass day by day, and refuses any edit that would leave a stay short of rest or cover, naming the stay and the shortfall.
+This is an HTTP service that keeps a livestock farm's grazing plan, which says where each herd will be and when. It works out how much grass every field will have on each day to come. If an edit would graze a field too soon or too hard, even months later and under another herd, the service refuses it, and says which part of the plan would fall short and by how much.
+
+## The words that it uses
+
+- A **paddock** is a fenced field. Its **cover** is how much grass is standing on it, in kilograms per hectare (kg/ha), and its **regrowth** is how much it gains in a day.
+- A **herd** is a group of animals that move together. Its size is counted in **head**, and its **intake** is what each head eats in a day.
+- A **stay** is one herd's time in one paddock, from the day that it arrives to the day that it leaves.
+- A paddock's **rest** is the days that it stands empty between two stays, so that the grass can recover.
+- Its **residual cover** is the cover that has to be left when a herd leaves.
+- The **manager** enters the paddocks, and sets each one's two **limits**, which are its minimum rest and its residual cover. **Graziers** tend the herds and plan their stays, which the manager may do too.
 
 ## Running it
+
+Build the service, and start it with a token for each person:
 
     stet build
     MANAGER_TOKENS=mia:[REDACTED] GRAZIER_TOKENS=gus:[REDACTED] tmp/main
 
 | Setting | Meaning |
 |-|-|
-| `MANAGER_TOKENS`, `GRAZIER_TOKENS` | Comma-separated `name:token` pairs. Use long random tokens. To add or remove someone, change the list and restart |
-| `TZ` | The farm's time zone, such as `Pacific/Auckland`, which decides what day it is. The default is the machine's. Give a name, since `UTC+13` means 13 hours behind UTC |
-| `HOST`, `PORT`, `DATA` | Where it listens and saves. The defaults are 127.0.0.1, 8080 and data/ |
+| `MANAGER_TOKENS`, `GRAZIER_TOKENS` | These are `name:token` pairs, with commas between them. Use long random tokens. To add or remove someone, change the list and restart. |
+| `TZ` | This is the farm's time zone, such as `Pacific/Auckland`, which decides what day it is. The default is the machine's. Give a name, since `UTC+13` means 13 hours behind UTC. |
+| `HOST`, `PORT`, `DATA` | These say where it listens and saves. The defaults are 127.0.0.1, 8080 and data/. |
 
-Add a paddock and a herd, and then use the ids that come back in place of PADDOCK and HERD:
+## Planning a stay
+
+Run this page's examples in order, in a second terminal. They need curl 7.82 or later. The first commands add a paddock and a herd, plan a stay of nine days, and keep the id that each reply begins with:
 
     manager='Authorization: Bearer [REDACTED]'
     grazier='Authorization: Bearer [REDACTED]'
-    curl 127.0.0.1:8080/paddocks -H "$manager" --json '{"name": "North", "area_ha": 2, "cover_kg_per_ha": 3000, "regrowth_kg_per_ha": 50, "min_rest_days": 21, "residual_kg_per_ha": 1500}'
-    curl 127.0.0.1:8080/herds -H "$grazier" --json '{"name": "Cows", "size": 50, "intake_kg_per_head": 12}'
-    curl 127.0.0.1:8080/stays -H "$grazier" --json '{"herd": "HERD", "paddock": "PADDOCK", "arrive": "2035-04-01", "leave": "2035-04-10"}'
-    curl '127.0.0.1:8080/paddocks/PADDOCK/grass?from=2035-04-01&days=10' -H "$grazier"
-    curl -X PATCH 127.0.0.1:8080/herds/HERD -H "$grazier" --json '{"size": 60}'
+    new_id() { cut -d '"' -f 4; }
+    north=$(curl -sS 127.0.0.1:8080/paddocks -H "$manager" --json '{"name": "North", "area_ha": 2, "cover_kg_per_ha": 3000, "regrowth_kg_per_ha": 50, "min_rest_days": 21, "residual_kg_per_ha": 1500}' | new_id)
+    cows=$(curl -sS 127.0.0.1:8080/herds -H "$grazier" --json '{"name": "Cows", "size": 50, "intake_kg_per_head": 12}' | new_id)
+    stay=$(curl -sS 127.0.0.1:8080/stays -H "$grazier" --json '{"herd": "'"$cows"'", "paddock": "'"$north"'", "arrive": "2050-04-01", "leave": "2050-04-10"}' | new_id)
 
-The last is refused with 409, since 60 head would eat too much:
+You can now see the grass on any day to come. On the cows' last day of grazing, they take North down to 1,700 kg/ha, which is above its residual cover of 1,500:
+
+    curl "127.0.0.1:8080/paddocks/$north/grass?from=2050-04-09&days=1" -H "$grazier"
+
+    {"residual_kg_per_ha": 1500.0,
+     "days": [{"date": "2050-04-09", "stay": "…", "morning_kg_per_ha": 1950.0, "grown_kg": 100.000, "eaten_kg": 600.000, "evening_kg_per_ha": 1700.0}]}
+
+Sixty head would eat too much, so this edit is refused with 409, and changes nothing:
+
+    curl -X PATCH "127.0.0.1:8080/herds/$cows" -H "$grazier" --json '{"size": 60}'
 
     {"error": "short_of_cover",
-     "message": "The stay of Cows in North from 2035-04-01 to 2035-04-10 would be 340.0 kg/ha short of the residual cover.",
-     "stay": {"id": "…", "herd": "…", "herd_name": "Cows", "paddock": "…", "paddock_name": "North", "arrive": "2035-04-01", "leave": "2035-04-10"},
+     "message": "The stay of Cows in North from 2050-04-01 to 2050-04-10 would be 340.0 kg/ha short of the residual cover.",
+     "stay": {"id": "…", "herd": "…", "herd_name": "Cows", "paddock": "…", "paddock_name": "North", "arrive": "2050-04-01", "leave": "2050-04-10"},
      "shortfall": {"kg": 680.000, "kg_per_ha": 340.0}}
 
+## Growth, rest and the past
+
+- **Growth levels off at a ceiling,** which is 4,000 kg/ha unless the manager sets another. Each day the grass grows by its regrowth, but not past the ceiling, and then the herd eats its size times its intake. Weights are dry matter.
+- **A herd grazes on the day that it arrives, and not on the day that it leaves.** After it leaves on the 10th, a rest of 21 days lets the next herd arrive on the 31st.
+- **The manager can record when a paddock was really left,** as its `last_left`, after grazing that wasn't planned or that came before the paddock was entered. It's `null` until it's given, and a date after today gets 400 `in_the_future`. A stay that begins today or later needs its rest from the later of `last_left` and the previous stay's leaving, and on a tie a refusal names the stay. A `last_left` that would leave a planned stay short is refused until that stay has been shifted. It changes no stay and no grass, so send a measured cover too. To correct it, send another date.
+- **A stay that ends today has done its grazing, and isn't judged for cover.** So a stay under way can always be ended today, and is then in the way of no measurement or other edit. It's judged again if it's extended.
+- **Days before today are locked.** A stay can be shifted or canceled through the day that it begins. After that only its day of leaving can change, to today or later, and once that day has passed nothing can. A change to a herd or a paddock applies from this morning.
+
 ## Routes
+
+Every route but `/healthz` needs a token. "Either" means a grazier or the manager.
 
 | Route | Who | Takes |
 |-|-|-|
@@ -50,19 +81,17 @@ To get the next page of stays, send the last page's `next` as `cursor`, and **re
 
 A write gets 400 `unknown_name` if its body has a field, or its query an option, that isn't listed for it above, and `field` says which. So `?dry_run=true` is refused, since a dry run is offered only in a revision's body. A DELETE gets 400 for any body that isn't empty or `{}`. These refusals save nothing, and don't use up an `idempotency-key`. Reads ignore unknown options.
 
-A PATCH changes only the fields that it sends. A write that repeats an `idempotency-key` header within 24 hours isn't made twice. Besides `short_of_cover`, a plan can be refused as `short_of_rest`, `paddock_occupied` or `herd_double_booked`, which give the shortfall in `days`, and the `other_stay`. If the rest is counted from the paddock's `last_left`, the reply has that in place of `other_stay`.
+A PATCH changes only the fields that it sends. A write that repeats an `idempotency-key` header within 24 hours isn't made twice.
+
+Besides `short_of_cover`, a plan can be refused as `short_of_rest`, as `paddock_occupied` if two stays would share a paddock, or as `herd_double_booked` if a herd would be in two at once. These three give the shortfall in `days`, and the `other_stay`. If the rest is counted from the paddock's `last_left`, the reply has that in place of `other_stay`.
 
 ## Revising the plan in one go
 
-A revision makes 1 to 200 steps as one edit, which is saved whole or not at all. This keeps a herd in its paddock one more day, and puts off each of its later stays by a day:
+A **revision** makes 1 to 200 steps as one edit, which is saved whole or not at all. One kind of step is a **hold**, which keeps a herd in its paddock for longer, and puts off its later stays by as much. North hasn't the grass for a tenth day of 50 cows, so a hold of one day would be refused by itself. It's accepted along with a smaller herd:
 
-    curl 127.0.0.1:8080/revisions -H "$grazier" --json '{"steps": [{"do": "hold", "id": "STAY", "days": 1}]}'
+    curl 127.0.0.1:8080/revisions -H "$grazier" --json '{"steps": [{"do": "hold", "id": "'"$stay"'", "days": 1}, {"do": "change_herd", "id": "'"$cows"'", "size": 45}]}'
 
-North, above, hasn't the grass for a tenth day of 50 cows, so for their stay that's refused. It's accepted along with a smaller herd:
-
-    curl 127.0.0.1:8080/revisions -H "$grazier" --json '{"steps": [{"do": "hold", "id": "STAY", "days": 1}, {"do": "change_herd", "id": "HERD", "size": 45}]}'
-
-    {"stays": [{"id": "…", "herd": "…", "paddock": "…", "arrive": "2035-04-01", "leave": "2035-04-11", "status": "planned"}],
+    {"stays": [{"id": "…", "herd": "…", "paddock": "…", "arrive": "2050-04-01", "leave": "2050-04-11", "status": "planned"}],
      "canceled": []}
 
 | A step's `do` | Takes |
@@ -82,19 +111,11 @@ North, above, hasn't the grass for a tenth day of 50 cows, so for their stay tha
 
 Removing a herd that has stays is refused as `has_stays`, unless the request has `with_stays=true`. This removes the herd and takes its stays out of the plan, as one edit, and gets 204:
 
-    curl -X DELETE '127.0.0.1:8080/herds/HERD?with_stays=true' -H "$grazier"
+    curl -X DELETE "127.0.0.1:8080/herds/$cows?with_stays=true" -H "$grazier"
 
 - **The herd is gone.** It isn't listed, and doesn't count toward the limit on herds. Reading, changing or removing it gets 404, and a new stay for it gets 400 `unknown_herd`.
 - **Its days from today on are free,** and the grass that it would have eaten is back in the projection. A stay that begins today or later is canceled, and one that's under way ends today.
 - **The days that it has already grazed stay on record,** since the past is locked. Those stays can still be read, with the herd's old id, and their paddocks still need their rest after them.
-
-## Growth, rest and the past
-
-- **Growth levels off at a ceiling,** which is 4,000 kg/ha unless the manager sets another. Each day the grass grows by its regrowth, but not past the ceiling, and then the herd eats its size times its intake. Weights are dry matter.
-- **A herd grazes on the day that it arrives, and not on the day that it leaves.** After it leaves on the 10th, a rest of 21 days lets the next herd arrive on the 31st.
-- **The manager can record when a paddock was really left,** as its `last_left`, after grazing that wasn't planned or that came before the paddock was entered. It's `null` until it's given, and a date after today gets 400 `in_the_future`. A stay that begins today or later needs its rest from the later of `last_left` and the previous stay's leaving, and on a tie a refusal names the stay. A `last_left` that would leave a planned stay short is refused until that stay has been shifted. It changes no stay and no grass, so send a measured cover too. To correct it, send another date.
-- **A stay that ends today has done its grazing, and isn't judged for cover.** So a stay under way can always be ended today, and is then in the way of no measurement or other edit. It's judged again if it's extended.
-- **Days before today are locked.** A stay can be shifted or canceled through the day that it begins. After that only its day of leaving can change, to today or later, and once that day has passed nothing can. A change to a herd or a paddock applies from this morning.
 
 ## Known limits
 
@@ -148,7 +169,11 @@ This works on a new machine too, where there's no data folder yet. If it stops, 
 
 ## What's proved, and what's tested
 
-**Proved of whatever any route saves,** starting from a new farm:
+In short, it's proved that, starting from a new farm, no route can save a plan that would break a paddock's rest or residual cover from today on, or double-book a herd or a paddock. Nor can one rewrite where a herd has been. It's also proved that a refusal for rest, cover or a double booking names a stay that really falls short, and the right shortfall. Reading requests, checking tokens, most of each reply, and saving safely through crashes and simultaneous edits are only tested. The proofs trust the machine's clock, and the library that stores the data.
+
+The rest of this section gives the details. Something that's proved holds for every input, whereas a test tries only some.
+
+**These are proved of whatever any route saves,** starting from a new farm:
 - A stay that begins today or later has its rest, both from earlier stays and from `last_left`.
 - A stay with grazing still to come ends with at least the residual cover.
 - From today on, a paddock holds one herd at a time, and a herd is in one paddock at a time.
@@ -158,34 +183,34 @@ This works on a new machine too, where there's no data folder yet. If it stops, 
 - A grazier adds, removes and changes no paddock, except to bring its grass up to a new day, as projected.
 - `last_left` is never set to a day after today.
 
-The store also checks these on every change as the server runs. It's proved that those checks never turn away an edit that a route has accepted.
+The service also checks these on every change as it runs. It's proved that those checks never turn away an edit that a route has accepted.
 
-**Proved of a single edit:**
+**These are proved of a single edit:**
 - If it's accepted, it does what was asked and nothing else, except to bring the grass up to a new day. So setting `last_left` changes no stay and no grass.
 - Removing a herd with its stays keeps just their days before today, and changes no other herd and no other herd's stay. That it's never refused for a limit is only tested.
-- An edit is refused just when it would break a limit, or when it:
+- An edit is refused just when it would break a limit or double-book a herd or a paddock, or when it:
   - is for a herd, paddock or stay that isn't there, or shifts a removed herd's stay
   - leaves a stay with no days, changes what's locked, or gives a `last_left` after today
   - removes a paddock or a herd that has stays, unless the herd's stays are to go with it
   - adds to a full farm. Counting the stays for their limit of 10,000 is only tested.
 
-**Proved of a revision:**
-- It's accepted just when each step is allowed after the ones before it, and the final plan keeps every limit. It then does what its steps ask and nothing else, except to bring the grass up to a new day.
+**These are proved of a revision:**
+- It's accepted just when each step is allowed after the ones before it, and the final plan keeps every limit and has no double booking. It then does what its steps ask and nothing else, except to bring the grass up to a new day.
 - A paddock for which no step gives a cover or an area has exactly the grass that was projected for this morning.
 - The step that's refused is the first that isn't allowed. That a hold gives the held stay's reason first is only tested.
 
-**Proved of a refusal,** of a single edit or a revision:
+**These are proved of a refusal,** whether of a single edit or of a revision:
 - It leaves the farm as it was, and its reason is one that applies.
 - A refusal for overlap, rest or cover names stays that would really break the limit. Its `shortfall` is exact in days or kg, and rounded up in kg/ha.
 - A short rest is counted from the later of `last_left` and the previous stay. The reply names that one, or the stay on a tie.
 - A refusal for cover never names a stay that has no grazing left.
 
-**Proved of the grass:**
+**These are proved of the grass:**
 - The grass that's checked, saved and projected is what growing and eating one day at a time gives, to the gram. Covers are shown rounded down.
 - In a plan that keeps its limits, no herd eats grass that isn't there, on any day.
-- The passing of days makes no new conflict, and changes no later day's projection.
+- The passing of days never leaves a stay short or double-booked, and changes no later day's projection.
 
-**Where the proofs stop:**
+**The proofs stop in these places:**
 - **Requests.** Turning a request into the right edit is only tested. That includes a new paddock's starting grass and limits, `with_stays`, and dry runs. So is turning away a malformed request, or a write with an option or a field that it doesn't take.
 - **Replies.** Apart from the refusals and the grass above, replies are only tested. That includes a revision's two lists, the pages of stays, which days a projection covers, a refusal's `message`, and whether it names a stay by `id` or by `step`.
 - **Saving.** It's only tested that an edit, revision or removal is saved whole and once, despite other requests, repeats and crashes. So is the rule that two edits made at once can't both succeed if together they break a limit.
@@ -194,4 +219,4 @@ The store also checks these on every change as the server runs. It's proved that
 - **The store library.** They take its word for how its tables behave. It doesn't promise that an index lists a stay only once, so the code checks at run time that none comes twice in a row.
 - **Panics and time limits.** They don't rule these out. Such a request gets an error.
 
-**The rest is only tested.** A plain model goes through generated histories of all ten kinds of edit, and of revisions with all six kinds of step, with round and uneven numbers. It's compared with the farm's rows, and with the real server over HTTP and across restarts, which covers reading each request, the replies, and the words of a conflict's message. Its farms are small, and its numbers are of everyday size. Every route that writes is sent generated options and bodies that it doesn't take, and `next` is followed through generated plans and across midnight. Other tests cover tokens and roles, time zones, a clock that jumps, the ends of the ranges, a full farm, lists of stays, edits made at the same time, and crashes. test/run.py tries the built server with a large farm, the largest revisions and the largest removal, and slow/largest.sh with the largest farm. test/backup.py makes and restores a backup by running the commands above, with no data folder, through links, with damaged backups, and with each command failing in turn.
+**The rest is only tested.** A plain model goes through generated histories of all ten kinds of edit, and of revisions with all six kinds of step, with round and uneven numbers. It's compared with the farm's rows, and with the real server over HTTP and across restarts, which covers reading each request, the replies, and the words of a refusal's message. Its farms are small, and its numbers are of everyday size. Every route that writes is sent generated options and bodies that it doesn't take, and `next` is followed through generated plans and across midnight. Other tests cover tokens and roles, time zones, a clock that jumps, the ends of the ranges, a full farm, lists of stays, edits made at the same time, and crashes. test/readme.py runs the examples above, and test/misspelled_zone.py starts the service with a bad `TZ`. test/run.py tries the built server with a large farm, the largest revisions and the largest removal, and slow/largest.sh with the largest farm. test/backup.py makes and restores a backup by running the commands above, with no data folder, through links, with damaged backups, and with each command failing in turn.
