@@ -104,14 +104,19 @@ pub fn apply(edit farm: Farm, change: Edit, clock: Date) {
   var draft = copy farm
   draft.catch_up(clock)
   proof if was_sound { intent.waiting_keeps_the_reasons(farm, clock, draft, change) }
+  spec caught_up = draft
   make(edit draft, change)
-  prove if was_sound { intent.is_edited(farm, change, clock, draft) }
+  proof if was_sound {
+    intent.waiting_keeps_the_edit(farm, clock, caught_up, change, draft)
+  }
+
   if draft.first_conflict() is some(conflict) { fail Unsound { proposed: draft, conflict } }
   farm = draft
 }
 
 // Makes the edit on the farm's own day, whether or not it breaks a limit.
 fn make(edit farm: Farm, change: Edit) {
+  claim if succeeds { intent.is_edited(old farm, change, old farm.today, farm) }
   claim if fails Refusal(refusal) { intent.has_reason(old farm, change, old farm.today, refusal) }
   claim if succeeds {
     every refusal: Refusal {

@@ -213,6 +213,23 @@ pub spec fn has_same_past(old_row: Stay?, row: Stay?, today: Date) -> Bool {
   }
 }
 
+// The farms have the same herds and paddocks, and a stay that's given either one is given one of
+// those.
+pub spec fn keeps_links(was: Farm, farm: Farm) -> Bool {
+  identical(farm.removed_herds, was.removed_herds)
+    and (every id: Text { (farm.herds.row(id) is none) == (was.herds.row(id) is none) })
+    and (every id: Text {
+      (farm.paddocks.row(id) is none) == (was.paddocks.row(id) is none)
+    })
+    and every id: Text {
+      if farm.stays.row(id) is some(stay) {
+        (was.stays.row(id) == stay or farm.herds.row(stay.herd) is not none)
+          and (was.stays.row(id)?.paddock == stay.paddock
+            or farm.paddocks.row(stay.paddock) is not none)
+      }
+    }
+}
+
 // `number` is that of the step which adds this stay, if there is one.
 pub spec fn is_step_of(steps: [Step], id: Text, number: Int?) -> Bool {
   opaque

@@ -67,6 +67,9 @@ pub fn revise(edit farm: Farm, steps: [Step], clock: Date) {
     }
   }
 
+  // Nor does any leave a stay without its herd or its paddock.
+  claim if succeeds { revision_intent.keeps_links(old farm, farm) }
+
   var caught_up = copy farm
   caught_up.catch_up(clock)
 
