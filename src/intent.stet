@@ -207,11 +207,4 @@ pub proof fn waiting_keeps_the_edit(
 ) {
   require soundness.is_caught_up(farm, clock, later), is_edited(later, change, later.today, edited)
   claim is_edited(farm, change, clock, edited)
-
-  prove every id: Text {
-    is_paddock(farm, change, id, edited.today, edited.paddocks.row(id))
-  } by {
-    prove soundness.is_carried(farm, id, later.today, later.paddocks.row(id))
-    prove is_paddock(later, change, id, edited.today, edited.paddocks.row(id))
-  }
 }
