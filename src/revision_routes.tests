@@ -43,7 +43,7 @@ test "a hold that's short of cover is accepted with a smaller herd" {
 
 test "another herd moves only if a step shifts it" {
   with_rotation(ids => {
-    e = scene.plan(ids.heifers, ids.south, 9, 11).text_at("id")
+    e = scene.plan(scene.add_herd("Heifers"), ids.south, 9, 11).text_at("id")
     refused = send([hold(ids.a, 1)])
     expect refused.text_at("error") == "short_of_rest" and refused.int_at("shortfall.days") == 1
     expect refused.text_at("stay.id") == e and ids.stay_at(refused, "other_stay") == "B 4-6"
